@@ -1,0 +1,29 @@
+// What a cell of a CSV file means. Each cell is read by itself, so one "n/a" in a column of numbers
+// doesn't turn the rest into text.
+import time
+import ./amounts
+
+pub type Value = blank | number(amounts.Number) | date(time.Date) | text(Text)
+
+// Cells are compared by their value, and shown by their text.
+pub data Cell { text: Text, value: Value }
+
+pub fn Cell.new(written: Str) -> Cell {
+  text = written.trim()
+  Cell { text, value: value_of(text) }
+}
+
+fn value_of(text: Str) -> Value {
+  if text.is_empty() { return :blank }
+  if amounts.read(text) is some(number) { return :number(number) }
+  if time.Date.parse(text) is some(date) { return :date(date) }
+  :text(text)
+}
+
+expect Cell(" 12.50 ").value == Cell("12.5").value
+expect Cell(" 12.50 ").text == "12.50"
+expect Cell("  ").value == :blank
+expect Cell("0").value != :blank
+expect Cell("2026-02-28").value is :date(_)
+expect Cell("2026-02-30").value == :text("2026-02-30")
+expect Cell("Paid").value != Cell("paid").value
