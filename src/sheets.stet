@@ -1,0 +1,43 @@
+// A CSV file with a header row, and the errors that say where it's wrong.
+import csv
+
+pub data BadInput { message: Text }
+
+pub data Row { line: Int, cells: List<Text> }
+pub data Sheet { name: Text, columns: List<Text>, rows: List<Row> }
+
+pub fn read(name: Str, text: Str) -> Sheet {
+  parse(name, text) catch e { fail BadInput { message: "{name}: {e}" } }
+}
+
+fn parse(name: Str, text: Str) -> Sheet {
+  var reader = csv.named_reader(text, ','), rows = List<Row>()
+  reader.rename_columns(column => column.trim())
+  while reader.next() {
+    // A spreadsheet saves its empty rows as lines of commas.
+    if reader.row.all(cell => cell.is_blank()) { continue }
+    rows.push(Row { line: reader.line, cells: reader.row })
+  }
+
+  Sheet { name, columns: reader.names, rows }
+}
+
+pub fn Sheet.position(self, column: Str) -> Size {
+  @columns.find_where(each => each == column) else fail @error("there's no column \"{column}\"")
+}
+
+pub fn Sheet.error(self, message: Str) -> BadInput { BadInput { message: "{@name}: {message}" } }
+
+pub fn Sheet.error_at(self, row: Row, message: Str) -> BadInput {
+  @error("line {row.line}: {message}")
+}
+
+test "a spreadsheet's export is read" {
+  sheet = read("a.csv", "\u{feff}case, fee\r\n1,\"2,5\"\r\n,\r\n3,4\r\n")
+  expect sheet.columns == ["case", "fee"]
+  expect sheet.rows == [Row { line: 2, cells: ["1", "2,5"] }, Row { line: 4, cells: ["3", "4"] }]
+}
+
+test "a short row, an open quote or a repeated column is refused" {
+  expect read("a.csv", each("a,b\n1\n", "a,b\n1,\"2\n", "a, a\n1,2\n")) fails BadInput { .. }
+}
