@@ -5,7 +5,9 @@ import cli
 import io
 import system
 import ./pairing
+import ./report
 import ./sheets { BadInput, Sheet }
+import ./study
 
 // Compares two systems' answers to the same cases, and finds patterns in where they disagree.
 data Options {
@@ -24,6 +26,8 @@ Options is cli.Cli {
   ignore as "--ignore COLUMN"
 }
 
+const no_mismatches: u8 = 0
+const mismatches_remain: u8 = 1
 const bad_input: u8 = 2
 const lost_output: u8 = 3
 
@@ -46,10 +50,11 @@ fn report_error(exit_code: u8, message: Str) -> u8 {
 fn main() -> u8 {
   options = cli.read<Options>("oldnew") catch e { return cli.report(e) }
   paired = read_pairing(options) catch e { return report_error(bad_input, e.message) }
-  output = "Paired {paired.pairs.size.with_noun("case")}.\n"
+  compared = study.compare(paired)
+  output = report.text(compared)
   io.with_stdout(print => print(output)) catch e {
     return report_error(lost_output, "the output is incomplete: {e.text()}")
   }
 
-  0
+  if compared.count(:disagrees) == 0 { no_mismatches } else { mismatches_remain }
 }

@@ -18,9 +18,12 @@ fn refused(message: Str) -> CommandResult {
   CommandResult { exit_code: 2, stderr: "oldnew: {message}\n" }
 }
 
-test "the cases are paired" with scenarios {
+test "it exits with 0 if the systems agree, and with 1 if they don't" with scenarios {
   with_one_case(() => {
-    expect run_command("cases old new") == CommandResult { stdout: "Paired 1 case.\n" }
+    expect run_command("cases old new")
+      == CommandResult { stdout: "Cases compared  1\n  agreeing      1\n  disagreeing   0\n" }
+    write_file("new", "id,fee\na,5.01")
+    expect run_command("cases old new").exit_code == 1
   })
 }
 

@@ -21,7 +21,7 @@ expect_text() {
 printf 'id,sites\na,1\n' > cases
 printf 'id,fee\na,5\n' > old
 expect_exit 0 "$PROGRAM" cases old old
-expect_text out '1 case'
+expect_text out 'Cases compared'
 
 expect_exit 2 "$PROGRAM" cases old missing
 expect_text err 'no such file or folder'
