@@ -1,19 +1,15 @@
 // Builds what the other tests start from, out of CSV text.
 import ./amounts { Amount }
+import ./approvals
 import ./pairing
 import ./sheets
 import ./study { Study }
 
 pub fn amount(text: Str) -> Amount { amounts.read(text) else panic("{text} isn't a number") }
 
-pub fn study_of(cases: Str, before: Str, after: Str) -> Study {
-  study.compare(
-    pairing.pair(
-      sheets.read("cases", cases),
-      sheets.read("old", before),
-      sheets.read("new", after),
-      none,
-      [],
-    )
-  )
+pub fn study_of(cases: Str, before: Str, after: Str, approved: Str = "field,amount") -> Study {
+  paired = pairing.pair(sheet(cases), sheet(before), sheet(after), none, [])
+  study.compare(paired, approvals.read(sheet(approved)))
 }
+
+fn sheet(text: Str) -> sheets.Sheet { sheets.read("a test's file", text) }

@@ -4,6 +4,7 @@
 import cli
 import io
 import system
+import ./approvals { Approvals }
 import ./pairing
 import ./report
 import ./sheets { BadInput, Sheet }
@@ -11,17 +12,19 @@ import ./study
 
 // Compares two systems' answers to the same cases, and finds patterns in where they disagree.
 data Options {
-  cases: cli.File,     // a CSV file with each case's id and input fields
-  before: cli.File,    // the old system's results, with an id and result fields
-  after: cli.File,     // the new system's results
-  key: Text?,          // the column of case ids, if it isn't the first in CASES
-  ignore: List<Text>,  // leave out this input or result column
+  cases: cli.File,      // a CSV file with each case's id and input fields
+  before: cli.File,     // the old system's results, with an id and result fields
+  after: cli.File,      // the new system's results
+  approved: cli.File?,  // approved differences, with the columns field, amount, case and reason
+  key: Text?,           // the column of case ids, if it isn't the first in CASES
+  ignore: List<Text>,   // leave out this input or result column
 }
 
 Options is cli.Cli {
   cases as "CASES"
   before as "OLD"
   after as "NEW"
+  approved as "--approved FILE"
   key as "--key COLUMN"
   ignore as "--ignore COLUMN"
 }
@@ -43,15 +46,20 @@ fn read_pairing(options: Options) -> pairing.Pairing {
   pairing.pair(cases, before, after, options.key, options.ignore)
 }
 
+fn read_approvals(options: Options) -> Approvals {
+  if options.approved is some(file) { approvals.read(read_sheet(file)) } else { Approvals {} }
+}
+
 fn report_error(exit_code: u8, message: Str) -> u8 {
   io.report(exit_code, "oldnew: {system.unquoted_line(message)}")
 }
 
 fn main() -> u8 {
   options = cli.read<Options>("oldnew") catch e { return cli.report(e) }
+  approved = read_approvals(options) catch e { return report_error(bad_input, e.message) }
   paired = read_pairing(options) catch e { return report_error(bad_input, e.message) }
-  compared = study.compare(paired)
-  output = report.text(compared)
+  compared = study.compare(paired, approved)
+  output = report.text(compared, approved)
   io.with_stdout(print => print(output)) catch e {
     return report_error(lost_output, "the output is incomplete: {e.text()}")
   }

@@ -20,10 +20,29 @@ fn refused(message: Str) -> CommandResult {
 
 test "it exits with 0 if the systems agree, and with 1 if they don't" with scenarios {
   with_one_case(() => {
-    expect run_command("cases old new")
-      == CommandResult { stdout: "Cases compared  1\n  agreeing      1\n  disagreeing   0\n" }
+    expect run_command("cases old new").exit_code == 0
     write_file("new", "id,fee\na,5.01")
     expect run_command("cases old new").exit_code == 1
+  })
+}
+
+test "approved differences are set aside, and an approval that excused nothing shows"
+    with scenarios {
+  with_files("id\na\nb\nc", "id,fee\na,5\nb,5\nc,5", "id,fee\na,5\nb,7\nc,7", () => {
+    write_file("ok", "field,amount,case,reason\nfee,2,b,New rate\nfee,2,c,New rate\nfees,-1,,")
+    expected = """
+      Cases compared                3
+        agreeing                    1
+        differing only as approved  2
+        disagreeing                 0
+
+      APPROVED DIFFERENCES
+        field  amount  cases  reason
+        fee        +2      2  New rate
+        fees       -1      0
+
+      """
+    expect run_command("cases old new --approved ok") == CommandResult { stdout: expected }
   })
 }
 

@@ -22,8 +22,10 @@ fn parse(name: Str, text: Str) -> Sheet {
   Sheet { name, columns: reader.names, rows }
 }
 
+pub fn Sheet.find_column(self, column: Str) -> Size? { @columns.find_where(each => each == column) }
+
 pub fn Sheet.position(self, column: Str) -> Size {
-  @columns.find_where(each => each == column) else fail @error("there's no column \"{column}\"")
+  @find_column(column) else fail @error("there's no column \"{column}\"")
 }
 
 pub fn Sheet.error(self, message: Str) -> BadInput { BadInput { message: "{@name}: {message}" } }

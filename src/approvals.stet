@@ -1,0 +1,52 @@
+// The differences that someone has signed off.
+import ./amounts { Amount }
+import ./differences { Difference }
+import ./sheets { Sheet }
+
+// What an approval excuses. With no case, it applies to every case.
+pub data Scope { field: Text, amount: Amount, case: Text? }
+pub data Approvals { reasons: Map<Scope, Text> = Map() }
+
+const known_columns: List<Text> = ["field", "amount", "case", "reason"]
+
+pub fn read(sheet: Sheet) -> Approvals {
+  // If a misspelled "case" were skipped, its approvals would apply to every case.
+  if sheet.columns.first_where(column => not known_columns.has(column)) is some(unknown) {
+    fail sheet.error("column \"{unknown}\" isn't one of {known_columns.join(", ")}")
+  }
+
+  field_at = sheet.position("field")
+  amount_at = sheet.position("amount")
+  case_at = sheet.find_column("case")
+  reason_at = sheet.find_column("reason")
+  var approvals = Approvals {}
+  for row in sheet.rows {
+    field = row.cells[field_at].trim()
+    if field.is_empty() { fail sheet.error_at(row, "the approval names no field") }
+    amount = amounts.read(row.cells[amount_at].trim())
+      else fail sheet.error_at(row, "the amount must be a number, such as +5 or -0.01")
+    case = optional_cell(row, case_at)
+    approvals.reasons[Scope { field, amount, case }] = optional_cell(row, reason_at) else ""
+  }
+
+  approvals
+}
+
+fn optional_cell(row: sheets.Row, position: Size?) -> Text? {
+  text = row.cells[try position].trim()
+  if text.is_empty() { none } else { text }
+}
+
+// Returns the approval that excuses this difference. One that names the case comes first.
+pub fn Approvals.find(self, case: Str, difference: Difference) -> Scope? {
+  field = try difference.field
+  :amount(amount) = difference.change else return none
+  for_this_case = Scope { field, amount, case }
+  if @reasons.has(for_this_case) { return for_this_case }
+  for_every_case = Scope { field, amount, case: none }
+  if @reasons.has(for_every_case) { for_every_case } else { none }
+}
+
+pub fn Approvals.excuses(self, case: Str, difference: Difference) -> Bool {
+  @find(case, difference) is not none
+}

@@ -1,0 +1,50 @@
+import ./fixtures { study_of }
+import ./study { Case }
+
+// Compares case a, whose old fee and tax were both 10, with this new row.
+fn compared(after: Str, approved: Str) -> Case {
+  study_of(
+    "id\na",
+    "id,fee,tax\na,10,10",
+    "id,fee,tax\n{after}",
+    "field,amount,case\n{approved}",
+  ).cases[0]
+}
+
+fn refusal(text: Str) -> Text {
+  _ = read(sheets.read("ok", text)) catch e { return e.message }
+  "accepted"
+}
+
+test "an approval excuses its field and amount, in its own case or in all" {
+  expect compared("a,15,10", each("fee,+5,", "fee,5.00,a")).outcome() == :approved
+}
+
+test "an approval excuses no other amount, direction, field or case" {
+  case = compared("a,15,10", each("fee,4,", "fee,5.01,", "fee,-5,", "tax,5,", "fee,5,b"))
+  expect case.outcome() == :disagrees and case.approved.is_empty()
+}
+
+test "approvals don't add up, or shrink a larger difference" {
+  expect compared("a,15,10", "fee,2,\nfee,3,").mismatches == compared("a,15,10", "").mismatches
+}
+
+test "a case with an approved difference keeps its other mismatches" {
+  case = compared("a,15,15", "fee,5,")
+  expect case.outcome() == :disagrees
+  expect case.approved.map(each => each.field) == ["fee"]
+  expect case.mismatches.map(each => each.field) == ["tax"]
+}
+
+test "a blank or a missing result is never excused" {
+  expect compared(each("a,,10", ""), "fee,-10,\nfee,0,").outcome() == :disagrees
+}
+
+test "an approval that could be misread is refused" {
+  expect refusal("field,amount,case_id\nfee,5,a")
+    == `ok: column "case_id" isn't one of field, amount, case, reason`
+  expect refusal("field\nfee") == `ok: there's no column "amount"`
+  expect refusal("field,amount\n,5") == "ok: line 2: the approval names no field"
+  expect refusal("field,amount\nfee,{each("", "5%", "any")}")
+    == "ok: line 2: the amount must be a number, such as +5 or -0.01"
+}
