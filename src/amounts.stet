@@ -9,6 +9,7 @@ const max_whole_digits = 12
 pub type Amount = i128
 
 const one: Amount = 1_000_000_000_000_000_000
+pub const cent: Amount = one / 100
 const limit: Amount = one * 1_000_000_000_000
 
 // An amount that was read from a file.

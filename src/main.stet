@@ -5,6 +5,7 @@ import cli
 import io
 import system
 import ./approvals { Approvals }
+import ./groups
 import ./pairing
 import ./report
 import ./sheets { BadInput, Sheet }
@@ -59,7 +60,7 @@ fn main() -> u8 {
   approved = read_approvals(options) catch e { return report_error(bad_input, e.message) }
   paired = read_pairing(options) catch e { return report_error(bad_input, e.message) }
   compared = study.compare(paired, approved)
-  output = report.text(compared, approved)
+  output = report.text(compared, approved, groups.classify(compared))
   io.with_stdout(print => print(output)) catch e {
     return report_error(lost_output, "the output is incomplete: {e.text()}")
   }

@@ -46,6 +46,16 @@ test "approved differences are set aside, and an approval that excused nothing s
   })
 }
 
+test "errors that add up to nothing are still reported" with scenarios {
+  with_files("id\na\nb", "id,fee\na,50\nb,50", "id,fee\na,70\nb,30", () => {
+    result = run_command("cases old new")
+    expect result.exit_code == 1
+    expect result.stdout.contains(
+      "field  new is higher  new is lower\n  fee              +20           -20\n"
+    )
+  })
+}
+
 test "bad input exits with 2, and says where it is" with scenarios {
   with_one_case(() => {
     expect run_command("cases old gone") == refused("gone: no such file or folder")

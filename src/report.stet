@@ -2,10 +2,16 @@
 import unicode
 import ./amounts { Amount }
 import ./approvals { Approvals, Scope }
+import ./groups { Mismatch }
 import ./study { Study }
 
-pub fn text(compared: Study, approved: Approvals) -> Text {
-  sections = [summary(compared), approvals_section(compared, approved)]
+pub fn text(compared: Study, approved: Approvals, mismatches: [Mismatch]) -> Text {
+  sections = [
+    summary(compared),
+    approvals_section(compared, approved),
+    totals_section(compared, mismatches),
+    groups_section(mismatches),
+  ]
   sections.filter(each => not each.is_empty()).join("\n")
 }
 
@@ -56,4 +62,31 @@ fn approvals_section(compared: Study, approved: Approvals) -> Text {
 
   header: List<Text> = ["field", "amount", "cases", "reason"]
   section("APPROVED DIFFERENCES", header, [:left, :right, :right], rows)
+}
+
+fn totals_section(compared: Study, mismatches: [Mismatch]) -> Text {
+  var rows = List<List<Text>>()
+  for field in compared.fields {
+    totals = groups.totals(mismatches.filter(mismatch => mismatch.difference.field == field))
+    if totals.higher > 0 or totals.lower > 0 {
+      rows.push([field, amounts.signed(totals.higher), amounts.signed(-totals.lower)])
+    }
+  }
+
+  header: List<Text> = ["field", "new is higher", "new is lower"]
+  section("TOTALS OF THE MISMATCHES", header, [:left, :right, :right], rows)
+}
+
+fn groups_section(mismatches: [Mismatch]) -> Text {
+  rows: List<List<Text>> = groups.gather(mismatches).map(group => {
+    [group.symptom.describe(), group.mismatches.size.with_commas(), total_of(group.mismatches)]
+  })
+
+  section("GROUPS", ["difference", "mismatches", "total"], [:left, :right, :right], rows)
+}
+
+// Returns nothing for mismatches that have no amounts.
+fn total_of(mismatches: [Mismatch]) -> Text {
+  totals = groups.totals(mismatches)
+  [totals.higher, -totals.lower].filter(total => total != 0).map(amounts.signed).join(" and ")
 }

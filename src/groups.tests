@@ -1,0 +1,65 @@
+import ./fixtures { amount, study_of }
+
+// Makes a case of each old and new fee in a list such as "10>15 20>25".
+fn mismatches_of(changes: Str) -> List<Mismatch> {
+  var cases = "id\n", before = "id,fee\n", after = "id,fee\n"
+  for id, change in changes.words().list() {
+    (was, some(now)) = change.cut('>') else panic("a change has a >")
+    cases.add("{id}\n")
+    before.add("{id},{was}\n")
+    after.add("{id},{now}\n")
+  }
+
+  classify(study_of(cases, before, after))
+}
+
+fn grouped(changes: Str) -> List<Text> {
+  gather(mismatches_of(changes)).map(group => "{group.mismatches.size}: {group.symptom.describe()}")
+}
+
+test "opposite errors of one size are separate groups, and separate totals" {
+  changes = "10>15 20>25 30>35 10>5 20>15 30>25 40>35"
+  expect grouped(changes) == ["4: fee is lower by 5", "3: fee is higher by 5"]
+  expect totals(mismatches_of(changes)) == Totals { higher: amount("15"), lower: amount("20") }
+}
+
+test "errors in proportion to the old value are one group" {
+  expect grouped("100>102.50 100>102.50 100>102.50 33.33>34.16 -200>-195")
+    == ["5: fee is higher by 2.5%"]
+}
+
+test "an amount is preferred to a percentage that fits no more mismatches" {
+  expect grouped("100>102 100>102 100>102") == ["3: fee is higher by 2"]
+}
+
+test "errors that are only roughly in proportion aren't called a percentage" {
+  expect grouped("1000>1020.10 1000>1020.20 1000>1020.30")
+    == ["3: fee is higher by 10 to under 100"]
+}
+
+test "uncommon amounts are grouped by their power of ten" {
+  expect grouped("0>10 0>99.99 0>100 0>0.01 0>-0.009") == [
+    "2: fee is higher by 10 to under 100",
+    "1: fee is higher by 100 to under 1,000",
+    "1: fee is higher by 0.01 to under 0.10",
+    "1: fee is lower by under 0.01",
+  ]
+}
+
+test "an amount needs one in twenty of its field's mismatches to have its own group" {
+  expect grouped("0>1 ".repeat(57) + "0>7 0>7 0>7")[1] == "3: fee is higher by 7"
+  expect grouped("0>1 ".repeat(58) + "0>7 0>7 0>7")[1] == "3: fee is higher by 1 to under 10"
+}
+
+test "a common change of text has its own group" {
+  expect grouped("a>b a>b a>b b>a 5>")
+    == [`3: fee changes from "a" to "b"`, "2: fee has assorted changes of text"]
+}
+
+test "any two numbers make one group, or none if they're equal" (
+  was: amounts.Number,
+  now: amounts.Number,
+) {
+  change = "{amounts.plain(was)}>{amounts.plain(now)} "
+  expect grouped(change.repeat(each(1, 3))).size == Int(was != now)
+}

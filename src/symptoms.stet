@@ -1,0 +1,87 @@
+// A symptom is what the mismatches of one group have in common: a field, a direction and a size.
+import ./amounts { Amount, cent }
+import ./differences { Difference, Missing }
+
+pub type Direction = higher | lower
+
+// How far the new value is from the old, whichever the direction.
+pub type Extent =
+  | exactly(Amount)
+  | per_thousand(i128)  // of the old value, to within a cent
+  | band(low: Amount)   // from a power of ten up to the next, or from 0 up to a cent
+
+pub type Symptom =
+  | amount(field: Text, direction: Direction, extent: Extent)
+  | text(field: Text, before: Text, after: Text)
+  | other_text(field: Text)
+  | no_result(Missing)
+
+// Returns the symptom that says least about a difference. Every difference has one.
+pub fn broad(difference: Difference) -> Symptom {
+  match difference.change {
+    :amount(amount) => of_amount(difference, amount, :band(band_start(amount.abs())))
+    :text => :other_text(field_of(difference))
+    :no_result(missing) => :no_result(missing)
+  }
+}
+
+// Returns the symptoms that say more, with the plainest first.
+pub fn narrow(difference: Difference) -> List<Symptom> {
+  match difference.change {
+    :amount(amount) => {
+      exact = of_amount(difference, amount, :exactly(amount.abs()))
+      rate = per_thousand(difference, amount.abs()) else return [exact]
+      [exact, of_amount(difference, amount, :per_thousand(rate))]
+    }
+    :text => [:text(field_of(difference), difference.before.text, difference.after.text)]
+    :no_result(_) => []
+  }
+}
+
+fn of_amount(difference: Difference, amount: Amount, extent: Extent) -> Symptom {
+  :amount(field_of(difference), if amount > 0 { :higher } else { :lower }, extent)
+}
+
+fn field_of(difference: Difference) -> Text {
+  difference.field else panic("only a missing result has no field")
+}
+
+fn band_start(size: Amount) -> Amount {
+  if size < cent { return 0 }
+  var low = cent
+  while low <= size / 10 { low *= 10 }
+  low
+}
+
+fn per_thousand(difference: Difference, size: Amount) -> i128? {
+  :number(was) = difference.before.value else return none
+  base = was.abs()
+  rate = try (size * 1000).div_round(base, :half_up)  // A base of 0 has no percentages.
+  is_close = (size * 1000 - base * rate).abs() <= cent * 1000
+  if rate > 0 and is_close { rate } else { none }
+}
+
+pub fn Symptom.field(self) -> Text? {
+  match self {
+    :amount(field, _, _) | :text(field, _, _) | :other_text(field) => field
+    :no_result(_) => none
+  }
+}
+
+pub fn Symptom.describe(self) -> Text {
+  match self {
+    :amount(field, direction, extent) => "{field} is {direction.name} by {extent.describe()}"
+    :text(field, before, after) => "{field} changes from \"{before}\" to \"{after}\""
+    :other_text(field) => "{field} has assorted changes of text"
+    :no_result(missing) => missing.text
+  }
+}
+
+fn Extent.describe(self) -> Text {
+  match self {
+    :exactly(size) => amounts.money(size)
+    :per_thousand(rate) => "{rate / 10}.{rate % 10}%".without_trailing_zeros()
+    :band(0) => "under {amounts.money(cent)}"
+    :band(low) => "{amounts.money(low)} to under {amounts.money(low * 10)}"
+  }
+}
