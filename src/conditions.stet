@@ -1,0 +1,108 @@
+// Conditions on a case's inputs: what each means, and how it's worded.
+import time
+import ./amounts
+import ./cells { Cell, Value }
+
+// A way to put values in order. The last three are parts of a date.
+pub type Scale = number | date | month | weekday | day
+pub type Relation = equal | not_equal | at_least | at_most
+
+pub type Test = equals(Value) | differs(Value) | on_scale(Scale, Relation, mark: i128)
+
+// `input` is a position among the input fields.
+pub data Term { input: Size, test: Test }
+
+// A case has to meet all of the terms, so a condition that has none covers every case.
+pub data Condition { terms: List<Term> }
+
+pub fn Condition.covers(self, inputs: [Cell]) -> Bool { @terms.all(term => term.holds(inputs)) }
+
+// A value that isn't on a scale, such as a blank, passes none of that scale's tests.
+pub fn Term.holds(self, inputs: [Cell]) -> Bool {
+  value = inputs[@input].value
+  match @test {
+    :equals(other) => value == other
+    :differs(other) => value != other
+    :on_scale(scale, relation, mark) => scale.point(value) is some(at) and relation.holds(at, mark)
+  }
+}
+
+pub fn Scale.point(self, value: Value) -> i128? {
+  if value is :number(number) and self == :number { return number }
+  :date(date) = value else return none
+  match self {
+    :number => none
+    :date => i128(date.day_number())
+    :month => i128(date.month)
+    :weekday => i128(date.weekday())
+    :day => i128(date.day)
+  }
+}
+
+pub fn Relation.holds(self, point: i128, mark: i128) -> Bool {
+  match self {
+    :equal => point == mark
+    :not_equal => point != mark
+    :at_least => point >= mark
+    :at_most => point <= mark
+  }
+}
+
+// `inputs` has the names of the input fields.
+pub fn Condition.describe(self, inputs: [Text]) -> Text {
+  if @terms.is_empty() { return "whatever the inputs" }
+  "when " + @terms.map(term => "{inputs[term.input]} {term.test.describe()}").join(" and ")
+}
+
+fn Test.describe(self) -> Text {
+  match self {
+    :equals(value) => "is {value_text(value)}"
+    :differs(value) => "is not {value_text(value)}"
+    :on_scale(scale, relation, mark) => wording(scale, relation).replace("#", scale.label(mark))
+  }
+}
+
+table wording(scale: Scale, relation: Relation) -> Str {
+  :number  | :equal     => "is #"
+  :number  | :not_equal => "is a number other than #"
+  :number  | :at_least  => "is at least #"
+  :number  | :at_most   => "is at most #"
+  :date    | :at_least  => "is on or after #"
+  :date    | :at_most   => "is on or before #"
+  :month   | :equal     => "is in #"
+  :month   | :not_equal => "is in a month other than #"
+  :month   | :at_least  => "is in # to December"
+  :month   | :at_most   => "is in January to #"
+  :weekday | :at_least  => "is on # to Sunday"
+  :weekday | :at_most   => "is on Monday to #"
+  :day     | :equal     => "is on day # of the month"
+  :day     | :not_equal => "is on a day of the month other than #"
+  :day     | :at_least  => "is on day # of the month or later"
+  :day     | :at_most   => "is on day # of the month or earlier"
+  _        | :equal     => "is on #"
+  _        | :not_equal => "is on a day other than #"
+}
+
+const weekday_names: List<Text> = [
+  "Monday", "Tuesday", "Wednesday", "Thursday", "Friday", "Saturday", "Sunday",
+]
+
+fn Scale.label(self, mark: i128) -> Text {
+  match self {
+    :number => amounts.plain(mark)
+    :date => "{time.Date.from_day_number(Int(mark))}"
+    :month => "{time.month_names[Int(mark) - 1]}"
+    :weekday => weekday_names[Int(mark) - 1]
+    :day => "{mark}"
+  }
+}
+
+// Text is quoted, so that a value such as "blank" or "a and b" can't pass for the wording.
+fn value_text(value: Value) -> Text {
+  match value {
+    :blank => "blank"
+    :number(number) => amounts.plain(number)
+    :date(date) => "{date}"
+    :text(text) => "\"{text}\""
+  }
+}
