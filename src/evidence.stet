@@ -59,6 +59,13 @@ fn n_log_n(n: Int) -> F64 {
 // more than this to be worth stating.
 pub fn price(choices: Int) -> F64 { F64(choices).ln() }
 
+// Returns the gain that `part` needs beyond its price. Chance often makes a sliver of the targets,
+// or a part that mixes them with other cases, so those need evidence that's 100 times stronger.
+pub fn margin(part: Tally, whole: Tally) -> F64 {
+  is_clear_cut = part.targets == part.cases() and part.targets * 2 >= whole.targets
+  if is_clear_cut { 0.0 } else { price(100) }
+}
+
 test "a perfect split of a fair coin gains one bit for each case" {
   found = gain(Tally { targets: 4 }, Tally { targets: 4, clean: 4 })
   expect (found - 8.0 * F64(2).ln()).abs() < 1e-9

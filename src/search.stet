@@ -1,0 +1,235 @@
+// Searches for short conditions that describe each group. It's a beam search, which adds one term
+// at a time to the most promising conditions, so it can miss one. It only proposes: findings.stet
+// does the counting and assigning that's reported.
+import ./conditions { Condition, Relation }
+import ./evidence { Role, Tally, gain }
+import ./features { Feature }
+import ./findings { Proposal }
+import ./groups { Group, Mismatch }
+import ./study { Case, Study }
+
+pub type Count = Int where it >= 1
+pub type Percent = Int where 1 <= it <= 100
+
+pub data Limits { max_terms: Count = 3, min_cases: Count = 3, min_share: Percent = 50 }
+
+const beam_width = 12
+
+// A condition is sharp if nearly all of its cases have a mismatch. A sharp one is taken before any
+// other, so that two faults come out as two patterns, and not as the little that they share.
+const sharp_percent = 95
+
+// Takes the best condition for a group, and searches again for the mismatches that it leaves.
+pub fn propose(compared: Study, mismatches: [Mismatch], limits: Limits) -> List<Proposal> {
+  all_features = features.of(compared)
+  var proposals = List<Proposal>()
+  for group in groups.gather(mismatches) {
+    var search = Search.of(compared, all_features, group, limits)
+    while search.best() is some(found) {
+      terms = found.cuts.map(cut => all_features[cut.feature].term(cut.relation, cut.code))
+      condition = Condition { terms: terms.sorted_by(term => term.input) }
+      proposals.push(Proposal { symptom: group.symptom, condition })
+      search.set_aside(found)
+    }
+  }
+
+  proposals
+}
+
+// A term, by the position of its feature and one of that feature's codes.
+data Cut { feature: Size, relation: Relation, code: Size }
+
+// The score is the gain less the price of the cuts.
+data Candidate { cuts: List<Cut>, tally: Tally, score: F64 }
+
+fn Candidate.is_sharp(self) -> Bool { @tally.mismatches_reach(sharp_percent) }
+
+type Search {
+  features: [Feature],
+  input_count: Size,
+  limits: Limits,
+  roles: List<Role>,  // by case
+  open: List<Size>,   // the cases that still count for or against a condition
+  whole: Tally,       // of the open cases
+}
+
+fn Search.of(compared: Study, all_features: [Feature], group: Group, limits: Limits) -> Search {
+  field = group.symptom.field()
+  var roles: List<Role> = compared.cases.map(case => {
+    if case.mismatches.any(mismatch => mismatch.field == field) { :other } else { :clean }
+  })
+
+  for mismatch in group.mismatches { roles[mismatch.case] = :target }
+
+  // A case that lacks a result says nothing about a field, either way.
+  var open = List<Size>()
+  for at, case in compared.cases {
+    if field is none or is_answered(case) { open.push(at) }
+  }
+
+  whole = tally_of(roles, open)
+  Search { features: all_features, input_count: compared.inputs.size, limits, roles, open, whole }
+}
+
+fn is_answered(case: Case) -> Bool { case.pair.before is not none and case.pair.after is not none }
+
+fn tally_of(roles: [Role], cases: [Size]) -> Tally {
+  var tally = Tally {}
+  for case in cases { tally.add(roles[case]) }
+  tally
+}
+
+// Explained cases stop counting, so that a later condition can't take credit for them.
+fn Search.set_aside(edit self, found: Candidate) {
+  @open = @open.filter(case => @roles[case] != :target or not @passes(case, found.cuts))
+  @whole = tally_of(@roles, @open)
+}
+
+fn Search.passes(self, case: Size, cuts: [Cut]) -> Bool {
+  cuts.all(cut => @features[cut.feature].passes(case, cut.relation, cut.code))
+}
+
+fn Search.covered(self, cuts: [Cut]) -> List<Size> { @open.filter(case => @passes(case, cuts)) }
+
+fn Search.best(self) -> Candidate? {
+  if @whole.targets < @limits.min_cases { return none }
+  everything = @candidate([], @whole)
+  var beam: List<Candidate> = [everything], finalists: List<Candidate> = [everything]
+  for _ in 0..@limits.max_terms {
+    beam = most_promising(beam.flat_map(parent => @extensions(parent)))
+    if beam.is_empty() { break }
+    for candidate in beam { finalists.push(@tidied(candidate)) }
+  }
+
+  finalists.retain(candidate => @is_worth_stating(candidate))
+  finalists.min_by(candidate => (not candidate.is_sharp(), -candidate.score))
+}
+
+fn Search.is_worth_stating(self, candidate: Candidate) -> Bool {
+  tally = candidate.tally
+  if candidate.cuts.is_empty() {
+    return candidate.is_sharp() and tally.targets * 2 > tally.cases()
+  }
+
+  candidate.score > evidence.margin(tally, @whole)
+    and tally.targets >= @limits.min_cases
+    and tally.mismatches_reach(@limits.min_share)
+}
+
+// Keeps the best candidates, and as many of the best sharp ones. Two that have the same tally are
+// nearly always one set of cases in different words, so only the better is kept.
+fn most_promising(take candidates: List<Candidate>) -> List<Candidate> {
+  candidates.sort_by(candidate => -candidate.score)
+  var kept = List<Candidate>(), seen = Set<Tally>()
+  for candidate in take candidates {
+    room = if candidate.is_sharp() { 2 * beam_width } else { beam_width }
+    if kept.size < room and seen.add(candidate.tally) { kept.push(candidate) }
+  }
+
+  kept
+}
+
+fn Search.candidate(self, take cuts: List<Cut>, tally: Tally) -> Candidate {
+  var score = gain(tally, @whole)
+  for cut in cuts { score -= @price(cut) }
+  Candidate { cuts, tally, score }
+}
+
+// Where two terms fit equally well, the plainer one costs less.
+fn Search.price(self, cut: Cut) -> F64 {
+  weight = match cut.relation {
+    :equal => 1
+    :at_least | :at_most => 2
+    :not_equal => 3
+  }
+
+  evidence.price(@input_count * @features[cut.feature].code_count() * weight)
+}
+
+// Returns the parent with one more cut, for each feature and relation.
+fn Search.extensions(self, parent: Candidate) -> List<Candidate> {
+  var found = List<Candidate>()
+  if parent.tally.targets == parent.tally.cases() { return found }
+  cases = @covered(parent.cuts)
+  for at, feature in @features {
+    by_code = @histogram(feature, cases)
+    for relation in feature.relations() {
+      (code, tally) = @best_code(by_code, relation) else continue
+      if tally != parent.tally {
+        found.push(@candidate(parent.cuts + [Cut { feature: at, relation, code }], tally))
+      }
+    }
+  }
+
+  found
+}
+
+// Returns a tally for each code. It leaves out the cases that are off the feature's scale.
+fn Search.histogram(self, feature: Feature, cases: [Size]) -> List<Tally> {
+  var by_code = List.filled(feature.code_count() + 1, Tally {})
+  for case in cases { by_code[feature.codes[case]].add(@roles[case]) }
+  by_code.truncate(feature.code_count())
+  by_code
+}
+
+// Returns the code whose cut gains the most, and the tally of the cases that pass it.
+fn Search.best_code(self, by_code: [Tally], relation: Relation) -> (Size, Tally)? {
+  var total = Tally {}
+  for tally in by_code { total = total.plus(tally) }
+
+  var best: (Size, Tally)? = none, best_gain = 0.0, below = Tally {}
+  for code, here in by_code {
+    passing = match relation {
+      :equal => here
+      :not_equal => total.minus(here)
+      :at_least => total.minus(below)
+      :at_most => below.plus(here)
+    }
+
+    below = below.plus(here)
+
+    // A threshold is always a target's own value, and only other cases are worth excluding.
+    is_relevant = if relation == :not_equal {
+      here.cases() > here.targets
+    } else {
+      here.targets > 0
+    }
+
+    if not is_relevant or passing.targets < @limits.min_cases { continue }
+    gained = gain(passing, @whole)
+    if gained > best_gain { (best, best_gain) = ((code, passing), gained) }
+  }
+
+  best
+}
+
+// A cut was chosen before the later ones were known. So this fits each threshold again beside the
+// other cuts, and then drops each cut that no longer gains its price.
+fn Search.tidied(self, candidate: Candidate) -> Candidate {
+  var cuts = candidate.cuts, tally = candidate.tally
+  for at in 0..cuts.size {
+    if cuts[at].relation is :equal | :not_equal { continue }
+    by_code = @histogram(@features[cuts[at].feature], @covered(without(cuts, at)))
+    if @best_code(by_code, cuts[at].relation) is some((code, passing)) {
+      (cuts[at].code, tally) = (code, passing)
+    }
+  }
+
+  var at = 0
+  while at < cuts.size {
+    wider = tally_of(@roles, @covered(without(cuts, at)))
+    if gain(tally, wider) > @price(cuts[at]) + evidence.margin(tally, wider) {
+      at += 1
+    } else {
+      (cuts, tally, at) = (without(cuts, at), wider, 0)
+    }
+  }
+
+  @candidate(cuts, tally)
+}
+
+fn without(cuts: [Cut], at: Size) -> List<Cut> {
+  var rest = copy cuts
+  _ = rest.remove(at)
+  rest
+}

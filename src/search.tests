@@ -1,0 +1,130 @@
+// These tests plant faults in random filings, and expect the search to name them.
+import random
+import time
+import ./fixtures { study_of }
+
+data Filing { kind: Text, filed: time.Date, sites: Int, region: Text, turnover: Int, luck: Int }
+
+fn random_filing(edit rng: random.Rng) -> Filing {
+  kinds: List<Text> = ["new", "renewal", "transfer"]
+  regions: List<Text> = ["north", "south", "east", "west", ""]
+  new_year = time.Date { year: 2026, month: 1, day: 1 }
+  Filing {
+    kind: kinds[rng.below(3)],
+    filed: new_year.plus_days(rng.below(365)) else panic("it's in 2026"),
+    sites: 1 + rng.below(4),
+    region: regions[rng.below(5)],
+    turnover: 1000 * rng.below(100),
+    luck: rng.below(100),  // This one isn't an input, so a fault that depends on it looks random.
+  }
+}
+
+// Returns each pattern's wording, and a last line if any mismatches are unexplained.
+fn discovered(
+  fault: fn(Filing) -> Int,
+  count: Int = 2000,
+  limits: Limits = Limits {},
+  seed: Int = 1,
+) -> List<Text> {
+  var rng = random.new(seed), cases = "id,kind,filed,sites,region,turnover\n"
+  var before = "id,fee\n", after = "id,fee\n"
+  for id in 0..count {
+    filing = random_filing(edit rng)
+    cases.add(
+      "{id},{filing.kind},{filing.filed},{filing.sites},{filing.region},{filing.turnover}\n"
+    )
+    before.add("{id},100\n")
+    after.add("{id},{100 + fault(filing)}\n")
+  }
+
+  compared = study_of(cases, before, after)
+  mismatches = groups.classify(compared)
+  found = findings.assign(compared, mismatches, propose(compared, mismatches, limits))
+  var lines = found.patterns.map(pattern => {
+    "{pattern.proposal.symptom.describe()} {pattern.proposal.condition.describe(compared.inputs)}"
+  })
+
+  if not found.unexplained.is_empty() { lines.push("some unexplained") }
+  lines
+}
+
+fn Filing.is_february_renewal(self) -> Bool {
+  @kind == "renewal" and @filed.month == 2 and @sites == 2
+}
+
+test "it finds renewals filed in February with two sites" {
+  expect discovered(filing => 25 * Int(filing.is_february_renewal()))
+    == [`fee is higher by 25 when kind is "renewal" and filed is in February and sites is 2`]
+}
+
+test "it finds that pattern among random errors of the same size, and leaves those unexplained" {
+  expect discovered(filing => 25 * Int(filing.is_february_renewal() or filing.luck < 2)) == [
+    `fee is higher by 25 when kind is "renewal" and filed is in February and sites is 2`,
+    "some unexplained",
+  ]
+}
+
+test "it makes no pattern of random errors" {
+  percent = each(5, 30, 60, 85)
+  expect discovered(filing => Int(filing.luck < percent)) == ["some unexplained"]
+  for seed in 0..10 {
+    expect discovered(filing => Int(filing.luck < percent), 200, seed: seed) == ["some unexplained"]
+  }
+}
+
+test "it finds both ends of a range" {
+  expect discovered(filing => Int(40_000 <= filing.turnover <= 60_000 and filing.kind == "new"))
+    == [
+      `fee is higher by 1 when kind is "new" and turnover is at least 40000 and turnover is at most 60000`,
+    ]
+}
+
+test "it finds exclusions, blanks and weekends" {
+  expect discovered(
+    filing => -Int(filing.kind != "new" and filing.region == "" and filing.filed.weekday() >= 6)
+  )
+    == [
+      `fee is lower by 1 when kind is not "new" and filed is on Saturday to Sunday and region is blank`,
+    ]
+}
+
+test "two faults that share a term are two patterns" {
+  found = discovered(
+    filing => Int(filing.kind == "new" and (filing.sites <= 2 or filing.region == "east"))
+  )
+  expect found == [
+    `fee is higher by 1 when kind is "new" and sites is at most 2`,
+    `fee is higher by 1 when kind is "new" and region is "east"`,
+  ]
+}
+
+test "opposite errors under one condition are two patterns" {
+  found =
+    discovered(filing => if filing.sites != 3 { 0 } else if filing.luck < 60 { 5 } else { -5 })
+  expect found == ["fee is higher by 5 when sites is 3", "fee is lower by 5 when sites is 3"]
+}
+
+test "a fault that strikes only some of its cases is stated without padding, if the share allows" {
+  expect discovered(filing => Int(filing.sites == 3 and filing.luck < 70))
+    == ["fee is higher by 1 when sites is 3"]
+  expect discovered(filing => Int(filing.sites == 3 and filing.luck < 70), limits: Limits {
+    min_share: 90,
+  }) == ["some unexplained"]
+}
+
+test "a fault in every case needs no terms" {
+  expect discovered(_ => 1) == ["fee is higher by 1 whatever the inputs"]
+  expect discovered(filing => if filing.luck < 20 { 7 } else { 1 })
+    == ["fee is higher by 1 whatever the inputs", "some unexplained"]
+}
+
+test "twenty cases are enough for a plain fault" {
+  expect discovered(filing => Int(filing.kind == "new"), 20)
+    == [`fee is higher by 1 when kind is "new"`]
+}
+
+test "a pattern keeps to the limits on its terms and its cases" {
+  limits = each(Limits { max_terms: 2 }, Limits { min_cases: 100 })
+  expect discovered(filing => Int(filing.is_february_renewal()), limits: limits)
+    == ["some unexplained"]
+}
