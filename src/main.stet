@@ -5,20 +5,26 @@ import cli
 import io
 import system
 import ./approvals { Approvals }
+import ./findings
 import ./groups
 import ./pairing
 import ./report
+import ./search
 import ./sheets { BadInput, Sheet }
 import ./study
 
 // Compares two systems' answers to the same cases, and finds patterns in where they disagree.
 data Options {
-  cases: cli.File,      // a CSV file with each case's id and input fields
-  before: cli.File,     // the old system's results, with an id and result fields
-  after: cli.File,      // the new system's results
+  cases: cli.File,  // a CSV file with each case's id and input fields
+  before: cli.File,  // the old system's results, with an id and result fields
+  after: cli.File,  // the new system's results
   approved: cli.File?,  // approved differences, with the columns field, amount, case and reason
-  key: Text?,           // the column of case ids, if it isn't the first in CASES
-  ignore: List<Text>,   // leave out this input or result column
+  key: Text?,  // the column of case ids, if it isn't the first in CASES
+  ignore: List<Text>,  // leave out this input or result column
+  max_terms: search.Count = 3,  // the most terms in a pattern's condition
+  min_cases: search.Count = 3,  // the fewest mismatches that make a pattern
+  min_share: search.Percent = 50,  // the least percentage of a pattern's cases that disagree
+  samples: Size = 3,  // how many sample cases to show for each pattern
 }
 
 Options is cli.Cli {
@@ -60,10 +66,18 @@ fn main() -> u8 {
   approved = read_approvals(options) catch e { return report_error(bad_input, e.message) }
   paired = read_pairing(options) catch e { return report_error(bad_input, e.message) }
   compared = study.compare(paired, approved)
-  output = report.text(compared, approved, groups.classify(compared))
+  mismatches = groups.classify(compared)
+  limits = search.Limits {
+    max_terms: options.max_terms,
+    min_cases: options.min_cases,
+    min_share: options.min_share,
+  }
+
+  found = findings.assign(compared, mismatches, search.propose(compared, mismatches, limits))
+  output = report.text(compared, approved, mismatches, found, options.samples)
   io.with_stdout(print => print(output)) catch e {
     return report_error(lost_output, "the output is incomplete: {e.text()}")
   }
 
-  if compared.count(:disagrees) == 0 { no_mismatches } else { mismatches_remain }
+  if mismatches.is_empty() { no_mismatches } else { mismatches_remain }
 }

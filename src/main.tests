@@ -35,6 +35,9 @@ test "approved differences are set aside, and an approval that excused nothing s
         agreeing                    1
         differing only as approved  2
         disagreeing                 0
+      Mismatches                    0
+        in 0 patterns               0
+        unexplained                 0
 
       APPROVED DIFFERENCES
         field  amount  cases  reason
@@ -53,6 +56,58 @@ test "errors that add up to nothing are still reported" with scenarios {
     expect result.stdout.contains(
       "field  new is higher  new is lower\n  fee              +20           -20\n"
     )
+  })
+}
+
+const example_cases: [u8] = embed "../example/cases.csv"
+const example_old: [u8] = embed "../example/old.csv"
+const example_new: [u8] = embed "../example/new.csv"
+const example_approved: [u8] = embed "../example/approved.csv"
+const example_report: [u8] = embed "../example/report.txt"
+
+test "the example's report names the faults that were planted in it" with scenarios {
+  with_files(example_cases.utf8_lossy(), example_old.utf8_lossy(), example_new.utf8_lossy(), () => {
+    write_file("ok", example_approved)
+    expect run_command("cases old new --approved ok")
+      == CommandResult { exit_code: 1, stdout: example_report.utf8_lossy() }
+  })
+}
+
+// Cases a to c have this kind, and their status changes.
+fn with_changed_status(kind: Str, scene: fn()) {
+  with_files(
+    "id,kind\na,{kind}\nb,{kind}\nc,{kind}\nd,y\ne,y\nf,y",
+    "id,status\na,paid\nb,paid\nc,paid\nd,paid\ne,paid\nf,paid",
+    "id,status\na,{kind}\nb,{kind}\nc,{kind}\nd,paid\ne,paid\nf,paid",
+    scene,
+  )
+}
+
+test "the options set how small a pattern may be, and how many samples it has" with scenarios {
+  with_changed_status("x", () => {
+    expect run_command("cases old new --samples 0").stdout.ends_with("""
+      PATTERNS
+      1. status changes from "paid" to "x" when kind is "x"
+         Explains 3 mismatches.
+         Covers 3 cases: 3 disagreeing, 0 agreeing.
+
+      """)
+    expect run_command("cases old new --min-cases 4").stdout.ends_with("""
+      UNEXPLAINED
+        case  field    old  new  difference
+        a     status  paid    x  text
+        b     status  paid    x  text
+        c     status  paid    x  text
+
+      """)
+  })
+}
+
+test "a cell can't put control characters or extra lines in the report" with scenarios {
+  with_changed_status("\"\u{1b}[2J\nforged\"", () => {
+    report = run_command("cases old new --min-cases {each(3, 4)}").stdout
+    expect report.contains("forged") and not report.has(0x1b)
+    expect not report.lines().any(line => line.trim().starts_with("forged"))
   })
 }
 

@@ -1,16 +1,29 @@
 // Words the report for analysts.
+import printf
 import unicode
 import ./amounts { Amount }
 import ./approvals { Approvals, Scope }
+import ./cells { Cell }
+import ./differences { Difference }
+import ./findings { Findings, Pattern }
 import ./groups { Mismatch }
-import ./study { Study }
+import ./samples { Sample, Sampler }
+import ./study { Case, Study }
 
-pub fn text(compared: Study, approved: Approvals, mismatches: [Mismatch]) -> Text {
+pub fn text(
+  compared: Study,
+  approved: Approvals,
+  mismatches: [Mismatch],
+  found: Findings,
+  sample_count: Size,
+) -> Text {
   sections = [
-    summary(compared),
+    summary(compared, mismatches, found),
     approvals_section(compared, approved),
     totals_section(compared, mismatches),
     groups_section(mismatches),
+    patterns_section(compared, found.patterns, sample_count),
+    unexplained_section(compared, found.unexplained),
   ]
   sections.filter(each => not each.is_empty()).join("\n")
 }
@@ -30,12 +43,16 @@ fn indented(margin: Str, lines: Str) -> Text {
   lines.lines().map(line => "{margin}{line.trim_end()}\n").join("")
 }
 
-fn summary(compared: Study) -> Text {
+fn summary(compared: Study, mismatches: [Mismatch], found: Findings) -> Text {
+  explained = found.patterns.sum(pattern => pattern.mismatches.size)
   rows: List<List<Text>> = [
     ["Cases compared", compared.cases.size.with_commas()],
     ["  agreeing", compared.count(:agrees).with_commas()],
     ["  differing only as approved", compared.count(:approved).with_commas()],
     ["  disagreeing", compared.count(:disagrees).with_commas()],
+    ["Mismatches", mismatches.size.with_commas()],
+    ["  in {found.patterns.size.with_noun("pattern")}", explained.with_commas()],
+    ["  unexplained", found.unexplained.size.with_commas()],
   ]
 
   unicode.format_table(rows, [:left, :right])
@@ -89,4 +106,114 @@ fn groups_section(mismatches: [Mismatch]) -> Text {
 fn total_of(mismatches: [Mismatch]) -> Text {
   totals = groups.totals(mismatches)
   [totals.higher, -totals.lower].filter(total => total != 0).map(amounts.signed).join(" and ")
+}
+
+fn patterns_section(compared: Study, patterns: [Pattern], sample_count: Size) -> Text {
+  if patterns.is_empty() { return "" }
+  sampler = Sampler(compared)
+  var entries = List<Text>()
+  for at, pattern in patterns {
+    examples = samples_table(compared, pattern, sampler.pick(pattern, sample_count))
+    entries.push(headline(compared, at + 1, pattern) + indented("   ", counts(pattern) + examples))
+  }
+
+  "PATTERNS\n{entries.join("\n")}"
+}
+
+fn headline(compared: Study, rank: Int, pattern: Pattern) -> Text {
+  condition = pattern.proposal.condition.describe(compared.inputs)
+  printf.replace_control_chars("{rank}. {pattern.proposal.symptom.describe()} {condition}") + "\n"
+}
+
+fn counts(pattern: Pattern) -> Text {
+  coverage = pattern.coverage
+  covered = coverage.disagreeing + coverage.agreeing + coverage.approved
+  var lines = "Explains {pattern.mismatches.size.with_noun("mismatch", "mismatches")}"
+  total = total_of(pattern.mismatches)
+  if not total.is_empty() { lines.add(", totaling {total}") }
+  lines.add(
+    ".\nCovers {covered.with_noun("case")}: {coverage.disagreeing.with_commas()} disagreeing, "
+  )
+  lines.add("{coverage.agreeing.with_commas()} agreeing")
+  if coverage.approved > 0 {
+    lines.add(", {coverage.approved.with_commas()} differing only as approved")
+  }
+
+  lines + ".\n"
+}
+
+// Shows the inputs that the condition names. For the rest, it says where a similar case differs.
+fn samples_table(compared: Study, pattern: Pattern, picked: [Sample]) -> Text {
+  if picked.is_empty() { return "" }
+  named = Set.of(pattern.proposal.condition.terms.map(term => term.input)).keys()
+  field = compared.fields.find_where(name => pattern.proposal.symptom.field() == name)
+  header: List<Text> = ["", "case", "old", "new"]
+  var rows: List<List<Text>> = [header + named.map(input => compared.inputs[input])]
+  for sample in picked {
+    case = compared.cases[sample.mismatch.case]
+    rows.push(sample_row(case, field, named))
+    similar = compared.cases[sample.similar else continue]
+    rows.push(sample_row(similar, field, named) + [other_inputs(compared, named, case, similar)])
+  }
+
+  unicode.format_table(rows, [:left, :left, :right, :right])
+}
+
+fn sample_row(case: Case, field: Size?, named: [Size]) -> List<Text> {
+  label = match case.outcome() {
+    :disagrees => "disagrees"
+    :agrees => "  agrees"
+    :approved => "  approved"
+  }
+
+  row: List<Text> = [
+    label,
+    case.pair.id,
+    answer(case.pair.before, field),
+    answer(case.pair.after, field),
+  ]
+  row + named.map(input => shown(case.pair.inputs[input]))
+}
+
+// A pattern of missing results has no field, so it only shows whether there was an answer.
+fn answer(cells: read List<Cell>?, field: Size?) -> Text {
+  given = cells else return "(missing)"
+  shown(given[field else return "(given)"])
+}
+
+fn shown(cell: Cell) -> Text {
+  if cell.value is :blank { "(blank)" } else { cell.text }
+}
+
+fn other_inputs(compared: Study, named: [Size], case: Case, similar: Case) -> Text {
+  var differing = List<Text>()
+  for input, name in compared.inputs {
+    is_same = case.pair.inputs[input].value == similar.pair.inputs[input].value
+    if not is_same and not named.has(input) { differing.push(name) }
+  }
+
+  if differing.is_empty() { "" } else { "(also differs in {differing.join(", ")})" }
+}
+
+fn unexplained_section(compared: Study, unexplained: [Mismatch]) -> Text {
+  rows =
+    unexplained.map(mismatch => difference_row(compared.cases[mismatch.case], mismatch.difference))
+  header: List<Text> = ["case", "field", "old", "new", "difference"]
+  section("UNEXPLAINED", header, [:left, :left, :right, :right], rows)
+}
+
+fn difference_row(case: Case, difference: Difference) -> List<Text> {
+  change = match difference.change {
+    :amount(amount) => amounts.signed(amount)
+    :text => "text"
+    :no_result(missing) => return [case.pair.id, "", "", "", missing.text]
+  }
+
+  [
+    case.pair.id,
+    difference.field else "",
+    shown(difference.before),
+    shown(difference.after),
+    change,
+  ]
 }
