@@ -7,6 +7,7 @@ import system
 import ./approvals { Approvals }
 import ./findings
 import ./groups
+import ./listing
 import ./pairing
 import ./report
 import ./search
@@ -25,6 +26,7 @@ data Options {
   min_cases: search.Count = 3,  // the fewest mismatches that make a pattern
   min_share: search.Percent = 50,  // the least percentage of a pattern's cases that disagree
   samples: Size = 3,  // how many sample cases to show for each pattern
+  list: Bool,  // print every difference as CSV, in place of the report
 }
 
 Options is cli.Cli {
@@ -74,7 +76,12 @@ fn main() -> u8 {
   }
 
   found = findings.assign(compared, mismatches, search.propose(compared, mismatches, limits))
-  output = report.text(compared, approved, mismatches, found, options.samples)
+  output = if options.list {
+    listing.text(compared, found)
+  } else {
+    report.text(compared, approved, mismatches, found, options.samples)
+  }
+
   io.with_stdout(print => print(output)) catch e {
     return report_error(lost_output, "the output is incomplete: {e.text()}")
   }

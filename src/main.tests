@@ -1,4 +1,5 @@
 // These tests run the real main on a simulated machine.
+import csv
 import server/scenarios { CommandResult, run_command, start_command, write_file }
 
 fn with_files(cases: Str, before: Str, after: Str, scene: fn()) {
@@ -108,6 +109,28 @@ test "a cell can't put control characters or extra lines in the report" with sce
     report = run_command("cases old new --min-cases {each(3, 4)}").stdout
     expect report.contains("forged") and not report.has(0x1b)
     expect not report.lines().any(line => line.trim().starts_with("forged"))
+  })
+}
+
+test "--list has a row for each difference, and no cell that a spreadsheet would run"
+    with scenarios {
+  cases = "id,kind\na,x\nb,x\nc,x\nd,y\ne,y\nf,y\ng,y"
+  before = "id,fee\na,9\nb,9\nc,9\nd,9\ne,9\nf,9\ng,9"
+  with_files(cases, before, "id,fee\na,7.50\nb,7.50\nc,7.50\nd,10\ne,=1+1\nf,9", () => {
+    write_file("ok", "field,amount\nfee,1")
+    expected = """
+      case,field,old,new,difference,status,pattern,group
+      a,fee,9,7.50,-1.5,explained,1,fee is lower by 1.50
+      b,fee,9,7.50,-1.5,explained,1,fee is lower by 1.50
+      c,fee,9,7.50,-1.5,explained,1,fee is lower by 1.50
+      e,fee,9,'=1+1,,unexplained,,fee has assorted changes of text
+      g,,,,,unexplained,,no result from the new system
+      d,fee,9,10,1,approved,,
+
+      """
+    result = run_command("cases old new --approved ok --list")
+    expect result.exit_code == 1
+    expect csv.rows(result.stdout, ',') == csv.rows(expected, ',')
   })
 }
 
