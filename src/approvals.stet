@@ -47,6 +47,17 @@ pub fn Approvals.find(self, case: Str, difference: Difference) -> Scope? {
   if @reasons.has(for_every_case) { for_every_case } else { none }
 }
 
+// Some approval has this very field and amount, and isn't for another case.
+pub spec fn Approvals.names(self, case: Str, difference: Difference) -> Bool {
+  any scope, _ in @reasons {
+    difference.field == scope.field
+      and difference.change == :amount(scope.amount)
+      and (scope.case is none or scope.case == case)
+  }
+}
+
 pub fn Approvals.excuses(self, case: Str, difference: Difference) -> Bool {
+  claim result == @names(case, difference)
+
   @find(case, difference) is not none
 }

@@ -15,7 +15,43 @@ pub type Change = amount(Amount) | text | no_result(Missing)
 // A missing result is about the whole case, so it has no field, and its cells are blank.
 pub data Difference { field: Text?, before: Cell, after: Cell, change: Change }
 
+// Both systems answered, and gave the same value in every field.
+pub spec fn is_agreed(fields: [Text], pair: Pair) -> Bool {
+  pair.before is some(before) and pair.after is some(after) and every at in 0..fields.size {
+    before.get(at) is some(was) and after.get(at) is some(now) and was.value == now.value
+  }
+}
+
+// The difference reports just this change of this field.
+spec fn reports(difference: Difference, field: Text, was: Cell, now: Cell) -> Bool {
+  difference.field == field
+    and difference.before == was
+    and difference.after == now
+    and was.value != now.value
+    and if was.value is :number(a) and now.value is :number(b) {
+      difference.change is :amount(amount) and amount == b - a
+    } else {
+      difference.change is :text
+    }
+}
+
 pub fn find(fields: [Text], pair: Pair) -> List<Difference> {
+  claim result.is_empty() == is_agreed(fields, pair)
+
+  // Each field that differs is reported by itself, so that none can hide or offset another.
+  claim if pair.before is some(was) and pair.after is some(now) {
+    every at, field in fields {
+      was[at].value == now[at].value
+        or any each in result { reports(each, field, was[at], now[at]) }
+    }
+  }
+
+  claim if pair.before is some(was) and pair.after is some(now) {
+    result.size == range_list(0, fields.size).count(at => was[at].value != now[at].value)
+  } else {
+    result.size == 1 and result[0].change is :no_result(_)
+  }
+
   before =
     pair.before else return [no_result(if pair.after is none { :from_both } else { :from_old })]
   after = pair.after else return [no_result(:from_new)]

@@ -11,6 +11,10 @@ pub data Case { pair: Pair, approved: List<Difference>, mismatches: List<Differe
 pub data Study { inputs: List<Text>, fields: List<Text>, cases: List<Case> }
 
 pub fn compare(take pairing: Pairing, approvals: Approvals) -> Study {
+  claim result.fields == (old pairing).fields
+  claim result.cases
+    == (old pairing).pairs.map(pair => compare_case(result.fields, pair, approvals))
+
   Pairing { inputs, fields, pairs } = take pairing
   var cases = List<Case>()
   for pair in take pairs { cases.push(compare_case(fields, pair, approvals)) }
@@ -18,6 +22,19 @@ pub fn compare(take pairing: Pairing, approvals: Approvals) -> Study {
 }
 
 fn compare_case(fields: [Text], take pair: Pair, approvals: Approvals) -> Case {
+  claim result.pair == old pair
+  claim (result.outcome() == :agrees) == differences.is_agreed(fields, result.pair)
+
+  // A difference is set aside just when an approval names it, and none is lost.
+  claim every each in result.approved { approvals.names(result.pair.id, each) }
+  claim every each in result.mismatches { not approvals.names(result.pair.id, each) }
+  claim is_permutation(result.approved + result.mismatches, differences.find(fields, result.pair))
+
+  // Whatever is approved, a case that lacks a result disagrees.
+  claim if result.pair.before is none or result.pair.after is none {
+    result.outcome() == :disagrees
+  }
+
   found = differences.find(fields, pair)
   approved = found.filter(difference => approvals.excuses(pair.id, difference))
   mismatches = found.filter(difference => not approvals.excuses(pair.id, difference))
@@ -25,6 +42,8 @@ fn compare_case(fields: [Text], take pair: Pair, approvals: Approvals) -> Case {
 }
 
 pub fn Case.outcome(self) -> Outcome {
+  claim (result == :disagrees) == (@mismatches.size > 0)
+
   if not @mismatches.is_empty() { return :disagrees }
   if @approved.is_empty() { :agrees } else { :approved }
 }
