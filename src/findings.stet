@@ -2,7 +2,7 @@
 // the cases themselves, so a poor proposal can make a dull pattern but not a false one.
 import ./conditions { Condition }
 import ./groups { Mismatch }
-import ./study { Study }
+import ./study { Outcome, Study }
 import ./symptoms { Symptom }
 
 pub data Proposal { symptom: Symptom, condition: Condition }
@@ -15,8 +15,49 @@ pub data Pattern { proposal: Proposal, coverage: Coverage, mismatches: List<Mism
 // The patterns are ranked, with the one that explains the most mismatches first.
 pub data Findings { patterns: List<Pattern>, unexplained: List<Mismatch> }
 
+spec fn count_covered(compared: Study, condition: Condition, outcome: Outcome) -> Int {
+  compared.cases.count(case => condition.covers(case.pair.inputs) and case.outcome() == outcome)
+}
+
+spec fn Coverage.is_exact(self, compared: Study, condition: Condition) -> Bool {
+  @agreeing == count_covered(compared, condition, :agrees)
+    and @approved == count_covered(compared, condition, :approved)
+    and @disagreeing == count_covered(compared, condition, :disagrees)
+}
+
+spec fn Pattern.describes_its_mismatches(self, compared: Study) -> Bool {
+  every each in @mismatches {
+    each.symptom == @proposal.symptom
+      and compared.cases.get(each.case) is some(case)
+      and @proposal.condition.covers(case.pair.inputs)
+  }
+}
+
 // Gives each mismatch to the first proposal that describes it.
 pub fn assign(compared: Study, mismatches: [Mismatch], proposals: [Proposal]) -> Findings {
+  claim every pattern in result.patterns {
+    pattern.coverage.is_exact(compared, pattern.proposal.condition)
+  }
+
+  // No mismatch is lost, repeated or made up.
+  claim every mismatch: Mismatch {
+    result.patterns.sum(pattern => pattern.mismatches.count(each => each == mismatch))
+        + result.unexplained.count(each => each == mismatch)
+      == mismatches.count(each => each == mismatch)
+  }
+
+  // A pattern only takes mismatches of its own group, whose cases meet its condition.
+  claim every pattern in result.patterns { pattern.describes_its_mismatches(compared) }
+
+  // A mismatch is only unexplained if no proposal describes it.
+  claim every each in result.unexplained {
+    every proposal in proposals { not proposal.describes(compared, each) }
+  }
+
+  claim every at in 1..result.patterns.size {
+    result.patterns[at - 1].mismatches.size >= result.patterns[at].mismatches.size
+  }
+
   var patterns = List<Pattern>(), unexplained = copy mismatches
   for proposal in proposals {
     described = unexplained.filter(mismatch => proposal.describes(compared, mismatch))
@@ -35,6 +76,8 @@ fn Proposal.describes(self, compared: Study, mismatch: Mismatch) -> Bool {
 }
 
 fn coverage_of(compared: Study, condition: Condition) -> Coverage {
+  claim result.is_exact(compared, condition)
+
   var coverage = Coverage { agreeing: 0, approved: 0, disagreeing: 0 }
   for case in compared.cases {
     if not condition.covers(case.pair.inputs) { continue }

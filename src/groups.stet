@@ -16,6 +16,15 @@ pub data Group { symptom: Symptom, mismatches: List<Mismatch> }
 
 // Returns all of the study's mismatches, each with the symptom of its group.
 pub fn classify(compared: Study) -> List<Mismatch> {
+  claim result.size == compared.cases.sum(case => case.mismatches.size)
+  claim every at, case in compared.cases {
+    every difference in case.mismatches {
+      any each in result { each.case == at and each.difference == difference }
+    }
+  }
+
+  claim every each in result { each.symptom.fits(each.difference) }
+
   census = Census.of(compared)
   var found = List<Mismatch>()
   for at, case in compared.cases {
@@ -50,6 +59,8 @@ fn Census.of(compared: Study) -> Census {
 }
 
 fn Census.symptom_for(self, difference: Difference) -> Symptom {
+  claim result.fits(difference)
+
   in_field = @by_field.get(difference.field) else panic("every mismatch was counted")
   var best = symptoms.broad(difference)
   var needed = max(min_group_size, in_field.ceil_div(rarest_share))
@@ -64,7 +75,17 @@ fn Census.symptom_for(self, difference: Difference) -> Symptom {
 // There's no net figure, on purpose. Both totals are positive.
 pub data Totals { higher: Amount, lower: Amount }
 
+spec fn amount_of(mismatch: Mismatch) -> Int {
+  if mismatch.difference.change is :amount(amount) { amount } else { 0 }
+}
+
 pub fn totals(mismatches: [Mismatch]) -> Totals {
+  claim result.higher == mismatches.sum(each => max(amount_of(each), 0))
+  claim result.lower == mismatches.sum(each => max(-amount_of(each), 0))
+
+  // No error is hidden by the others.
+  claim every each in mismatches { -result.lower <= amount_of(each) <= result.higher }
+
   var higher: Amount = 0, lower: Amount = 0
   for mismatch in mismatches {
     if mismatch.difference.change is :amount(amount) {

@@ -29,6 +29,11 @@ pub fn Sampler.new(compared: Study) -> Sampler {
 
 // Returns at most `wanted` samples, spread evenly through the pattern's mismatches.
 pub fn Sampler.pick(self, pattern: Pattern, wanted: Size) -> List<Sample> {
+  claim every sample in result { pattern.mismatches.has(sample.mismatch) }
+  claim every sample in result {
+    if sample.similar is some(at) { @compared.cases[at].mismatches.is_empty() }
+  }
+
   count = min(wanted, pattern.mismatches.size)
   List.filled_by(count, turn => {
     mismatch = pattern.mismatches[turn * pattern.mismatches.size / count]
@@ -47,6 +52,10 @@ fn all_but_one(condition: Condition, turn: Size) -> Condition {
 // Prefers a case that meets more of the `held` terms, and then a nearer one. A case that differs
 // only as approved stands in if none agrees, as when an approved change touches every case.
 fn Sampler.most_similar(self, inputs: [Cell], held: Condition) -> Size? {
+  claim if result is some(at) {
+    at < @compared.cases.size and @compared.cases[at].mismatches.is_empty()
+  }
+
   var best: Size? = none, best_key = (true, Int.max_value(), 0.0)
   for at, case in @compared.cases {
     if case.outcome() == :disagrees { continue }

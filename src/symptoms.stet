@@ -16,8 +16,41 @@ pub type Symptom =
   | other_text(field: Text)
   | no_result(Missing)
 
+// What the symptom says is true of the difference.
+pub spec fn Symptom.fits(self, difference: Difference) -> Bool {
+  match self {
+    :amount(field, direction, extent) => {
+      difference.field == field
+        and difference.change is :amount(amount)
+        and (direction == :higher) == (amount > 0)
+        and extent.fits(difference, if amount > 0 { amount } else { -amount })
+    }
+    :text(field, before, after) => {
+      difference.field == field
+        and difference.change is :text
+        and difference.before.text == before
+        and difference.after.text == after
+    }
+    :other_text(field) => difference.field == field and difference.change is :text
+    :no_result(missing) => difference.change == :no_result(missing)
+  }
+}
+
+spec fn Extent.fits(self, difference: Difference, size: Int) -> Bool {
+  match self {
+    :exactly(stated) => size == stated
+    :per_thousand(rate) => {
+      difference.before.value is :number(was)
+        and -cent * 1000 <= size * 1000 - max(was, -was) * rate <= cent * 1000
+    }
+    :band(low) => low <= size < if low == 0 { cent } else { low * 10 }
+  }
+}
+
 // Returns the symptom that says least about a difference. Every difference has one.
 pub fn broad(difference: Difference) -> Symptom {
+  claim result.fits(difference)
+
   match difference.change {
     :amount(amount) => of_amount(difference, amount, :band(band_start(amount.abs())))
     :text => :other_text(field_of(difference))
@@ -27,6 +60,8 @@ pub fn broad(difference: Difference) -> Symptom {
 
 // Returns the symptoms that say more, with the plainest first.
 pub fn narrow(difference: Difference) -> List<Symptom> {
+  claim every symptom in result { symptom.fits(difference) }
+
   match difference.change {
     :amount(amount) => {
       exact = of_amount(difference, amount, :exactly(amount.abs()))
