@@ -1,6 +1,7 @@
 // Searches for short conditions that describe each group. It's a beam search, which adds one term
 // at a time to the most promising conditions, so it can miss one. It only proposes: findings.stet
 // does the counting and assigning that's reported.
+import parallel
 import ./conditions { Condition, Relation }
 import ./evidence { Role, Tally, gain }
 import ./features { Feature }
@@ -96,9 +97,9 @@ fn Search.best(self) -> Candidate? {
   everything = @candidate([], @whole)
   var beam: List<Candidate> = [everything], finalists: List<Candidate> = [everything]
   for _ in 0..@limits.max_terms {
-    beam = most_promising(beam.flat_map(parent => @extensions(parent)))
+    beam = most_promising(parallel.map(beam, parent => @extensions(parent)).join([]))
     if beam.is_empty() { break }
-    for candidate in beam { finalists.push(@tidied(candidate)) }
+    finalists.append(parallel.map(beam, candidate => @tidied(candidate)))
   }
 
   finalists.retain(candidate => @is_worth_stating(candidate))
@@ -177,8 +178,9 @@ fn Search.best_code(self, by_code: [Tally], relation: Relation) -> (Size, Tally)
   var total = Tally {}
   for tally in by_code { total = total.plus(tally) }
 
-  var best: (Size, Tally)? = none, best_gain = 0.0, below = Tally {}
+  var best: (Size, Tally)? = none, best_gain = 0.0, below = Tally {}, last_weighed = Tally {}
   for code, here in by_code {
+    if here.cases() == 0 { continue }
     passing = match relation {
       :equal => here
       :not_equal => total.minus(here)
@@ -196,6 +198,10 @@ fn Search.best_code(self, by_code: [Tally], relation: Relation) -> (Size, Tally)
     }
 
     if not is_relevant or passing.targets < @limits.min_cases { continue }
+
+    // In a field whose values are all different, most codes give the same tally.
+    if passing == last_weighed { continue }
+    last_weighed = passing
     gained = gain(passing, @whole)
     if gained > best_gain { (best, best_gain) = ((code, passing), gained) }
   }
