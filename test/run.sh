@@ -23,6 +23,19 @@ printf 'id,fee\na,5\n' > old
 expect_exit 0 "$PROGRAM" cases old old
 expect_text out 'Cases compared'
 
+printf 'id,fee\na,6\n' > new
+expect_exit 1 "$PROGRAM" cases old new
+expect_text out UNEXPLAINED
+
+printf 'id,fee\na,\243 5\n' > latin1
+expect_exit 2 "$PROGRAM" cases old latin1
+expect_text err UTF-8
+
+if [ -w /dev/full ]; then
+  expect_exit 3 sh -c '"$PROGRAM" cases old new > /dev/full'
+  expect_text err incomplete
+fi
+
 expect_exit 2 "$PROGRAM" cases old missing
 expect_text err 'no such file or folder'
 

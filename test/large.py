@@ -1,0 +1,68 @@
+#!/usr/bin/env python3
+"""Runs the built program on 100,000 cases, and recounts its patterns from the files."""
+import csv
+import decimal
+import os
+import pathlib
+import re
+import subprocess
+import sys
+
+CASES = 100_000
+
+# The faults that example/make.py plants.
+PLANTED = {
+    "levy is higher by 2% when turnover is at least 450000":
+        lambda case: int(case["turnover"]) >= 450_000,
+    'fee is higher by 25 when type is "renewal" and filed is in February and sites is 2':
+        lambda case: (case["type"], case["filed"][5:7], case["sites"]) == ("renewal", "02", "2"),
+    'fee is lower by 25 when type is "new" and sites is at least 3 and region is "north"':
+        lambda case: (case["type"], case["region"]) == ("new", "north") and int(case["sites"]) >= 3,
+    'no result from the new system when type is "renewal" and region is blank':
+        lambda case: (case["type"], case["region"]) == ("renewal", ""),
+}
+
+
+def rows_by_case(name):
+    with open(name, newline="") as file:
+        return {row["case"]: row for row in csv.DictReader(file)}
+
+
+def run(*options):
+    files = ["cases.csv", "old.csv", "new.csv", "--approved", "approved.csv"]
+    command = [os.environ["PROGRAM"], *files, *options]
+    result = subprocess.run(command, capture_output=True, encoding="utf-8-sig", timeout=120)
+    assert result.returncode == 1, result.stderr
+    return result.stdout
+
+
+maker = pathlib.Path(__file__).resolve().parent.parent / "example" / "make.py"
+subprocess.run([sys.executable, maker, ".", str(CASES)], check=True)
+cases, old, new = map(rows_by_case, ["cases.csv", "old.csv", "new.csv"])
+
+mismatches, approved = [], set()
+for case in cases:
+    if case not in new:
+        mismatches.append((case, ""))
+        continue
+    for field in ["fee", "levy"]:
+        change = decimal.Decimal(new[case][field]) - decimal.Decimal(old[case][field])
+        if (field, change) == ("fee", 5):
+            approved.add(case)
+        elif change != 0:
+            mismatches.append((case, field))
+disagreeing = {case for case, _ in mismatches}
+
+patterns = re.findall(r"^\d+\. (.*)\n.*\n   (Covers .*)$", run(), re.MULTILINE)
+assert [headline for headline, _ in patterns] == list(PLANTED), patterns
+for headline, stated in patterns:
+    covered = {case for case, inputs in cases.items() if PLANTED[headline](inputs)}
+    wrong, excused = len(covered & disagreeing), len((covered & approved) - disagreeing)
+    expected = f"Covers {len(covered):,} cases: {wrong:,} disagreeing, "
+    expected += f"{len(covered) - wrong - excused:,} agreeing"
+    expected += f", {excused:,} differing only as approved." if excused else "."
+    assert stated == expected, (headline, stated, expected)
+
+rows = csv.DictReader(run("--list").splitlines())
+listed = [(row["case"], row["field"]) for row in rows if row["status"] != "approved"]
+assert sorted(listed) == sorted(mismatches)
