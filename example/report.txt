@@ -26,7 +26,7 @@ GROUPS
 
 PATTERNS
 1. levy is higher by 2% when turnover is at least 450000
-   Explains 46 mismatches, totaling +219.04.
+   Explains 46 mismatches, totaling +219.04 (from +4.50 to +4.99).
    Covers 47 cases: 47 disagreeing, 0 agreeing.
               case      old     new  turnover
    disagrees  C0009  227.00  231.54  454000
@@ -37,7 +37,7 @@ PATTERNS
      agrees   C0470  209.00  209.00  418000    (also differs in filed)
 
 2. fee is higher by 25 when type is "renewal" and filed is in February and sites is 2
-   Explains 17 mismatches, totaling +425.
+   Explains 17 mismatches, totaling +425 (+25 each).
    Covers 17 cases: 17 disagreeing, 0 agreeing.
               case      old     new  type     filed       sites
    disagrees  C0032  260.00  285.00  renewal  2026-02-27  2
@@ -48,7 +48,7 @@ PATTERNS
      agrees   C0338  220.00  220.00  renewal  2026-02-09  1      (also differs in turnover)
 
 3. fee is lower by 25 when type is "new" and sites is at least 3 and region is "north"
-   Explains 12 mismatches, totaling -300.
+   Explains 12 mismatches, totaling -300 (-25 each).
    Covers 12 cases: 12 disagreeing, 0 agreeing.
               case      old     new  type     sites  region
    disagrees  C0036  460.00  435.00  new      4      north

@@ -15,6 +15,10 @@ pub type Change = amount(Amount) | text | no_result(Missing)
 // A missing result is about the whole case, so it has no field, and its cells are blank.
 pub data Difference { field: Text?, before: Cell, after: Cell, change: Change }
 
+pub fn Difference.amount(self) -> Amount? {
+  if @change is :amount(amount) { amount } else { none }
+}
+
 // Both systems answered, and gave the same value in every field.
 pub spec fn is_agreed(fields: [Text], pair: Pair) -> Bool {
   pair.before is some(before) and pair.after is some(after) and every at in 0..fields.size {

@@ -34,6 +34,6 @@ fn mismatch_row(compared: Study, mismatch: Mismatch, status: Text, rank: Text) -
 }
 
 fn facts(case: Case, difference: Difference) -> List<Text> {
-  amount = if difference.change is :amount(by) { amounts.plain(by) } else { "" }
+  amount = difference.amount().map(amounts.plain) else ""
   [case.pair.id, difference.field else "", difference.before.text, difference.after.text, amount]
 }

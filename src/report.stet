@@ -131,6 +131,7 @@ fn counts(pattern: Pattern) -> Text {
   var lines = "Explains {pattern.mismatches.size.with_noun("mismatch", "mismatches")}"
   total = total_of(pattern.mismatches)
   if not total.is_empty() { lines.add(", totaling {total}") }
+  if range_of(pattern.mismatches) is some(range) { lines.add(" ({range})") }
   lines.add(
     ".\nCovers {covered.with_noun("case")}: {coverage.disagreeing.with_commas()} disagreeing, "
   )
@@ -140,6 +141,15 @@ fn counts(pattern: Pattern) -> Text {
   }
 
   lines + ".\n"
+}
+
+// A group may be a wide band of sizes, and a pattern's own amounts often say more.
+fn range_of(mismatches: [Mismatch]) -> Text? {
+  changes = mismatches.filter_map(mismatch => mismatch.difference.amount())
+  least = try changes.min_by(amount => amount.abs())
+  most = try changes.max_by(amount => amount.abs())
+  if least == most { return "{amounts.signed(least)} each" }
+  "from {amounts.signed(least)} to {amounts.signed(most)}"
 }
 
 // Shows the inputs that the condition names. For the rest, it says where a similar case differs.
