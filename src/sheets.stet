@@ -7,7 +7,9 @@ pub data Row { line: Int, cells: List<Text> }
 pub data Sheet { name: Text, columns: List<Text>, rows: List<Row> }
 
 pub fn read(name: Str, text: Str) -> Sheet {
-  parse(name, text) catch e { fail BadInput { message: "{name}: {e}" } }
+  var sheet = parse(name, text) catch e { fail BadInput { message: "{name}: {e}" } }
+  sheet.drop_unnamed_columns()
+  sheet
 }
 
 fn parse(name: Str, text: Str) -> Sheet {
@@ -20,6 +22,19 @@ fn parse(name: Str, text: Str) -> Sheet {
   }
 
   Sheet { name, columns: reader.names, rows }
+}
+
+// A spreadsheet may save empty columns. One that has values is refused, since it can't be paired.
+fn Sheet.drop_unnamed_columns(edit self) {
+  for at in reverse 0..@columns.size {
+    if not @columns[at].is_empty() { continue }
+    if @rows.any(row => not row.cells[at].is_blank()) {
+      fail @error("column {at + 1} has values but no name")
+    }
+
+    _ = @columns.remove(at)
+    for edit row in @rows { _ = row.cells.remove(at) }
+  }
 }
 
 pub fn Sheet.find_column(self, column: Str) -> Size? { @columns.find_where(each => each == column) }
@@ -42,4 +57,11 @@ test "a spreadsheet's export is read" {
 
 test "a short row, an open quote or a repeated column is refused" {
   expect read("a.csv", each("a,b\n1\n", "a,b\n1,\"2\n", "a, a\n1,2\n")) fails BadInput { .. }
+}
+
+test "an unnamed column is dropped if it's empty, and otherwise refused" {
+  expect read("a.csv", "a,,b,\n1,,2, \n") == read("a.csv", "a,b\n1,2\n")
+  expect read("a.csv", "a,,\n1,,2\n") fails BadInput {
+    message: "a.csv: column 3 has values but no name",
+  }
 }
