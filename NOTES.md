@@ -12,4 +12,20 @@
 3. Every pattern states exactly how many agreeing and disagreeing cases it covers.
 4. Each remaining mismatch is assigned to one pattern, which describes it, or is listed as unexplained.
 5. Opposite errors never cancel out: not within a case, a group, a pattern or a total.
-6. A case that's shown as similar really did agree.
+6. A similar case that's shown as agreeing really did agree.
+
+## Other rules
+- Spaces around a cell are ignored. Ids and text are otherwise compared exactly, including their case.
+- Numbers are compared by value, with no tolerance, so `007` equals `7.0` and a blank isn't 0.
+- A number with an exponent, a separator, a currency sign, over 12 whole digits or over 18 places is text. It's compared as written, and has no amount.
+- A case that either system or both didn't answer is a mismatch, and such cases get patterns too.
+- These are refused: a repeated or blank id, a result for an unknown case, a result field that only one system has, a column with values but no name, a run with no cases or no result fields, an `--ignore` that names no column, and an unknown column among the approvals.
+- Empty rows, and empty columns with no name, are skipped.
+- An approval that excuses nothing is listed with 0 cases. If two rows approve the same thing, the later reason is shown.
+- An exact amount, a percentage or a change of text gets its own group if at least 3 mismatches have it, and at least 1 in 20 of those in its field. A percentage is in steps of 0.1, and has to fit to within 0.01.
+- A pattern belongs to one group, so a fault that causes errors of several sizes can appear as several patterns with the same condition.
+- A condition where at least 95% of the cases have a mismatch in the field is preferred to a broader one.
+- Where two patterns of a group overlap, the one that was found first gets the mismatch. Patterns that explain equally many are ranked by their total amount.
+- A threshold is a value from one of the mismatched cases, so the real boundary may lie a little beyond it. A cell that's blank or text meets no threshold, but does meet "is not".
+- If no case agrees, a similar case is one that differs only as approved, and is labeled so.
+- `--list` begins with a byte-order mark, and puts a `'` before any cell that a spreadsheet would run as a formula.
