@@ -41,7 +41,7 @@ It exits with 0 if no mismatch remains, 1 if any does, 2 for bad input and 3 if 
 ## How it finds patterns
 Mismatches are grouped by field, direction and size. A size is a common exact amount, a common percentage of the old value, or else a band such as 10 to under 100. For each group, a search builds conditions from values, thresholds, and a date's month, weekday or day. It keeps a term only if it tells the cases apart better than chance would.
 
-The search can miss a pattern, and with only a few dozen cases it may report a coincidence. The counts are exact either way.
+The search can miss a pattern, and with few cases or a small group it may report a coincidence. The counts are exact either way.
 
 On four cores, 200,000 cases with 5 inputs took about 4 seconds and 500 MB. With 28 inputs and 33 patterns, 30,000 cases took about 10 seconds.
 
@@ -58,4 +58,4 @@ These hold for the cases once they're read and paired:
 - Reading the files, numbers and dates, and pairing the rows.
 - That a condition's wording matches the cases that it selects, and that the report and the list print the proved results. Generated runs are recounted from the printed words, and a script recounts a run of 100,000 cases.
 - That the search finds planted faults, keeps to the options' limits and leaves random errors unexplained.
-- Which size a mismatch is grouped under, and which agreeing case is the most similar.
+- Which size a mismatch is grouped under, which mismatches go into each printed total, and which agreeing case is the most similar.
