@@ -108,13 +108,12 @@ fn Search.best(self) -> Candidate? {
 
 fn Search.is_worth_stating(self, candidate: Candidate) -> Bool {
   tally = candidate.tally
+  if not tally.mismatches_reach(@limits.min_share) { return false }
   if candidate.cuts.is_empty() {
     return candidate.is_sharp() and tally.targets * 2 > tally.cases()
   }
 
-  candidate.score > evidence.margin(tally, @whole)
-    and tally.targets >= @limits.min_cases
-    and tally.mismatches_reach(@limits.min_share)
+  candidate.score > evidence.margin(tally, @whole) and tally.targets >= @limits.min_cases
 }
 
 // Keeps the best candidates, and as many of the best sharp ones. Two that have the same tally are

@@ -128,3 +128,10 @@ test "a pattern keeps to the limits on its terms and its cases" {
   expect discovered(filing => Int(filing.is_february_renewal()), limits: limits)
     == ["some unexplained"]
 }
+
+test "a pattern with no terms keeps to the least share too" {
+  expect discovered(filing => Int(filing.luck >= 2), limits: Limits { min_share: 95 })
+    == ["fee is higher by 1 whatever the inputs"]
+  expect discovered(filing => Int(filing.luck >= 2), limits: Limits { min_share: 100 })
+    == ["some unexplained"]
+}
