@@ -8,7 +8,15 @@ pub type Value = blank | number(amounts.Number) | date(time.Date) | text(Text)
 // Cells are compared by their value, and shown by their text.
 pub data Cell { text: Text, value: Value }
 
+// Proofs about cells needn't look into how a number or a date is read.
+pub spec fn Cell.is_read_from(self, text: Str) -> Bool {
+  opaque
+  @text == text and value_of(text) returns _ and @value == value_of(text)
+}
+
 pub fn Cell.new(written: Str) -> Cell {
+  claim result.is_read_from(written.trim())
+
   text = written.trim()
   Cell { text, value: value_of(text) }
 }

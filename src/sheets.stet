@@ -40,7 +40,17 @@ fn Sheet.drop_unnamed_columns(edit self) {
 pub fn Sheet.find_column(self, column: Str) -> Size? { @columns.find_where(each => each == column) }
 
 pub fn Sheet.position(self, column: Str) -> Size {
+  claim succeeds == @columns.has(column)
+  claim if succeeds { result == @columns.find_where(name => name == column) }
+
   @find_column(column) else fail @error("there's no column \"{column}\"")
+}
+
+// What a row has under the column of this name, without the spaces around it.
+pub spec fn Sheet.entry(self, row: Row, column: Str) -> Str {
+  at = @columns.find_where(name => name == column) else return ""
+  cell = row.cells.get(at) else return ""
+  cell.trim()
 }
 
 pub fn Sheet.error(self, message: Str) -> BadInput { BadInput { message: "{@name}: {message}" } }
