@@ -1,7 +1,7 @@
 // The differences that someone has signed off.
 import ./amounts { Amount }
 import ./differences { Difference }
-import ./sheets { Sheet }
+import ./sheets { Row, Sheet }
 
 // What an approval excuses. With no case, it applies to every case.
 pub data Scope { field: Text, amount: Amount, case: Text? }
@@ -9,7 +9,28 @@ pub data Approvals { reasons: Map<Scope, Text> = Map() }
 
 const known_columns: List<Text> = ["field", "amount", "case", "reason"]
 
+// The row approves just this. It's for every case only if it names none.
+spec fn states(sheet: Sheet, row: Row, scope: Scope) -> Bool {
+  scope.field == sheet.entry(row, "field")
+    and amounts.reads_as(sheet.entry(row, "amount"), scope.amount)
+    and (scope.case else "") == sheet.entry(row, "case")
+    and scope.case != ""
+}
+
 pub fn read(sheet: Sheet) -> Approvals {
+  // No approval is made up, widened or lost.
+  claim if succeeds {
+    every scope, _ in result.reasons {
+      any row in sheet.rows { states(sheet, row, scope) }
+    }
+  }
+
+  claim if succeeds {
+    every row in sheet.rows {
+      any scope, _ in result.reasons { states(sheet, row, scope) }
+    }
+  }
+
   // If a misspelled "case" were skipped, its approvals would apply to every case.
   if sheet.columns.first_where(column => not known_columns.has(column)) is some(unknown) {
     fail sheet.error("column \"{unknown}\" isn't one of {known_columns.join(", ")}")
@@ -25,14 +46,15 @@ pub fn read(sheet: Sheet) -> Approvals {
     if field.is_empty() { fail sheet.error_at(row, "the approval names no field") }
     amount = amounts.read(row.cells[amount_at].trim())
       else fail sheet.error_at(row, "the amount must be a number, such as +5 or -0.01")
-    case = optional_cell(row, case_at)
-    approvals.reasons[Scope { field, amount, case }] = optional_cell(row, reason_at) else ""
+    scope = Scope { field, amount, case: optional_cell(row, case_at) }
+    prove states(sheet, row, scope)
+    approvals.reasons[scope] = optional_cell(row, reason_at) else ""
   }
 
   approvals
 }
 
-fn optional_cell(row: sheets.Row, position: Size?) -> Text? {
+fn optional_cell(row: Row, position: Size?) -> Text? {
   text = row.cells[try position].trim()
   if text.is_empty() { none } else { text }
 }

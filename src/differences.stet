@@ -39,6 +39,14 @@ spec fn reports(difference: Difference, field: Text, was: Cell, now: Cell) -> Bo
     }
 }
 
+// The difference names just the systems that gave no result.
+spec fn reports_missing(difference: Difference, pair: Pair) -> Bool {
+  difference.field is none
+    and difference.change is :no_result(missing)
+    and (pair.before is none) == (missing != :from_new)
+    and (pair.after is none) == (missing != :from_old)
+}
+
 pub fn find(fields: [Text], pair: Pair) -> List<Difference> {
   claim result.is_empty() == is_agreed(fields, pair)
 
@@ -50,10 +58,19 @@ pub fn find(fields: [Text], pair: Pair) -> List<Difference> {
     }
   }
 
+  // Nothing else is reported, and no field is reported twice.
+  claim if pair.before is some(was) and pair.after is some(now) {
+    every each in result {
+      any at, field in fields { reports(each, field, was[at], now[at]) }
+    }
+  }
+
+  claim if fields.all_distinct(field => field) { result.all_distinct(each => each.field) }
+
   claim if pair.before is some(was) and pair.after is some(now) {
     result.size == range_list(0, fields.size).count(at => was[at].value != now[at].value)
   } else {
-    result.size == 1 and result[0].change is :no_result(_)
+    result.size == 1 and reports_missing(result[0], pair)
   }
 
   before =
@@ -61,6 +78,12 @@ pub fn find(fields: [Text], pair: Pair) -> List<Difference> {
   after = pair.after else return [no_result(:from_new)]
   var found = List<Difference>()
   for at, field in fields {
+    invariant every each in found {
+      any done in 0..at { each.field == fields[done] }
+    }
+
+    invariant if fields.all_distinct(name => name) { found.all_distinct(each => each.field) }
+
     if before[at].value != after[at].value {
       change = change_between(before[at], after[at])
       found.push(Difference { field, before: before[at], after: after[at], change })
