@@ -46,8 +46,13 @@ pub fn assign(compared: Study, mismatches: [Mismatch], proposals: [Proposal]) ->
       == mismatches.count(each => each == mismatch)
   }
 
+  claim result.patterns.sum(pattern => pattern.mismatches.size) + result.unexplained.size
+    == mismatches.size
+  claim every pattern in result.patterns { pattern.mismatches.size > 0 }
+
   // A pattern only takes mismatches of its own group, whose cases meet its condition.
   claim every pattern in result.patterns { pattern.describes_its_mismatches(compared) }
+  claim every pattern in result.patterns { groups.point_one_way(pattern.mismatches) }
 
   // A mismatch is only unexplained if no proposal describes it.
   claim every each in result.unexplained {

@@ -10,7 +10,12 @@ const min_group_size = 3
 const rarest_share = 20
 
 // `case` is a position in the study.
-pub data Mismatch { case: Size, difference: Difference, symptom: Symptom }
+pub type Mismatch {
+  pub readonly case: Size,
+  pub readonly difference: Difference,
+  pub readonly symptom: Symptom,
+}
+  claim @symptom.fits(@difference)
 
 pub data Group { symptom: Symptom, mismatches: List<Mismatch> }
 
@@ -23,7 +28,9 @@ pub fn classify(compared: Study) -> List<Mismatch> {
     }
   }
 
-  claim every each in result { each.symptom.fits(each.difference) }
+  claim every each in result {
+    compared.cases.get(each.case) is some(case) and case.mismatches.has(each.difference)
+  }
 
   census = Census.of(compared)
   var found = List<Mismatch>()
@@ -36,12 +43,38 @@ pub fn classify(compared: Study) -> List<Mismatch> {
   found
 }
 
+// None of them could offset another.
+pub spec fn point_one_way(mismatches: [Mismatch]) -> Bool {
+  every this in mismatches {
+    every that in mismatches { not (amount_of(this) > 0 and amount_of(that) < 0) }
+  }
+}
+
 // Returns the largest group first.
 pub fn gather(mismatches: [Mismatch]) -> List<Group> {
-  mismatches
-    .group_by(mismatch => mismatch.symptom)
-    .map((symptom, members) => Group { symptom, mismatches: members })
-    .sorted_by(group => -group.mismatches.size)
+  // Each symptom has one group, which holds all of its mismatches and no others.
+  claim every each in mismatches {
+    any group in result { group.symptom == each.symptom }
+  }
+
+  claim result.all_distinct(group => group.symptom)
+  claim every group in result {
+    group.mismatches.size > 0
+      and group.mismatches == mismatches.filter(each => each.symptom == group.symptom)
+  }
+
+  claim result.sum(group => group.mismatches.size) == mismatches.size
+  claim every group in result { point_one_way(group.mismatches) }
+  claim every at in 1..result.size { result[at - 1].mismatches.size >= result[at].mismatches.size }
+
+  by_symptom = mismatches.group_by(mismatch => mismatch.symptom)
+  proof sum_by_groups(mismatches, mismatch => mismatch.symptom, by_symptom, _ => 1)
+  prove mismatches.sum(_ => 1) == mismatches.size
+  prove every entry in by_symptom.entry_list() { entry.value.sum(_ => 1) == entry.value.size }
+  prove by_symptom.entry_list().sum(entry => entry.value.size) == mismatches.size
+  unsorted = by_symptom.map((symptom, members) => Group { symptom, mismatches: members })
+  prove unsorted.sum(group => group.mismatches.size) == mismatches.size
+  unsorted.sorted_by(group => -group.mismatches.size)
 }
 
 type Census { by_field: Map<Text?, Int> = Map(), by_symptom: Map<Symptom, Int> = Map() }
