@@ -33,6 +33,15 @@ spec fn Pattern.describes_its_mismatches(self, compared: Study) -> Bool {
   }
 }
 
+// What the report asks of its findings, so that `main` can't hand it those of a part of the study.
+pub spec fn Findings.accounts_for(self, compared: Study) -> Bool {
+  @patterns.sum(pattern => pattern.mismatches.size) + @unexplained.size
+      == compared.cases.sum(case => case.mismatches.size)
+    and every pattern in @patterns {
+      pattern.coverage.is_exact(compared, pattern.proposal.condition)
+    }
+}
+
 // Gives each mismatch to the first proposal that describes it.
 pub fn assign(compared: Study, mismatches: [Mismatch], proposals: [Proposal]) -> Findings {
   claim every pattern in result.patterns {

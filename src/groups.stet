@@ -128,3 +128,14 @@ pub fn totals(mismatches: [Mismatch]) -> Totals {
 
   Totals { higher, lower }
 }
+
+spec fn amount_in(field: Text, mismatch: Mismatch) -> Int {
+  if mismatch.difference.field == field { amount_of(mismatch) } else { 0 }
+}
+
+pub fn field_totals(mismatches: [Mismatch], field: Text) -> Totals {
+  claim result.higher == mismatches.sum(each => max(amount_in(field, each), 0))
+  claim result.lower == mismatches.sum(each => max(-amount_in(field, each), 0))
+
+  totals(mismatches.filter(mismatch => mismatch.difference.field == field))
+}

@@ -9,6 +9,7 @@ import ./findings { Findings, Pattern }
 import ./groups { Mismatch }
 import ./samples { Sample, Sampler }
 import ./study { Case, Study }
+import ./summary { Summary }
 
 pub fn text(
   compared: Study,
@@ -17,8 +18,11 @@ pub fn text(
   found: Findings,
   sample_count: Size,
 ) -> Text {
+  proved require found.accounts_for(compared)
+  proved require mismatches.size == compared.cases.sum(case => case.mismatches.size)
+
   sections = [
-    summary(compared, mismatches, found),
+    summary_section(summary.of(compared, found), found.patterns.size),
     approvals_section(compared, approved),
     totals_section(compared, mismatches),
     groups_section(mismatches),
@@ -43,16 +47,15 @@ fn indented(margin: Str, lines: Str) -> Text {
   lines.lines().map(line => "{margin}{line.trim_end()}\n").join("")
 }
 
-fn summary(compared: Study, mismatches: [Mismatch], found: Findings) -> Text {
-  explained = found.patterns.sum(pattern => pattern.mismatches.size)
+fn summary_section(counted: Summary, pattern_count: Size) -> Text {
   rows: List<List<Text>> = [
-    ["Cases compared", compared.cases.size.with_commas()],
-    ["  agreeing", compared.count(:agrees).with_commas()],
-    ["  differing only as approved", compared.count(:approved).with_commas()],
-    ["  disagreeing", compared.count(:disagrees).with_commas()],
-    ["Mismatches", mismatches.size.with_commas()],
-    ["  in {found.patterns.size.with_noun("pattern")}", explained.with_commas()],
-    ["  unexplained", found.unexplained.size.with_commas()],
+    ["Cases compared", counted.cases.with_commas()],
+    ["  agreeing", counted.agreeing.with_commas()],
+    ["  differing only as approved", counted.approved.with_commas()],
+    ["  disagreeing", counted.disagreeing.with_commas()],
+    ["Mismatches", counted.mismatches.with_commas()],
+    ["  in {pattern_count.with_noun("pattern")}", counted.explained.with_commas()],
+    ["  unexplained", counted.unexplained.with_commas()],
   ]
 
   unicode.format_table(rows, [:left, :right])
@@ -84,7 +87,7 @@ fn approvals_section(compared: Study, approved: Approvals) -> Text {
 fn totals_section(compared: Study, mismatches: [Mismatch]) -> Text {
   var rows = List<List<Text>>()
   for field in compared.fields {
-    totals = groups.totals(mismatches.filter(mismatch => mismatch.difference.field == field))
+    totals = groups.field_totals(mismatches, field)
     if totals.higher > 0 or totals.lower > 0 {
       rows.push([field, amounts.signed(totals.higher), amounts.signed(-totals.lower)])
     }

@@ -8,10 +8,20 @@ pub type Outcome = agrees | approved | disagrees
 // A mismatch is a difference that isn't approved.
 pub data Case { pair: Pair, approved: List<Difference>, mismatches: List<Difference> }
 
-pub data Study { inputs: List<Text>, fields: List<Text>, cases: List<Case> }
+// Only `compare` can make a study, so whatever is counted or shown as agreeing really did agree.
+pub type Study {
+  pub readonly inputs: List<Text>,
+  pub readonly fields: List<Text>,
+  pub readonly cases: List<Case>,
+}
+  claim every case in @cases {
+    (case.outcome() == :agrees) == differences.is_agreed(@fields, case.pair)
+  }
+  claim every case in @cases { case.approved.all_distinct(each => each.field) }
 
 pub fn compare(take pairing: Pairing, approvals: Approvals) -> Study {
-  claim result.fields == (old pairing).fields
+  proved require pairing.fields.all_distinct(field => field)
+  claim result.inputs == (old pairing).inputs and result.fields == (old pairing).fields
   claim result.cases
     == (old pairing).pairs.map(pair => compare_case(result.fields, pair, approvals))
 
@@ -30,6 +40,8 @@ fn compare_case(fields: [Text], take pair: Pair, approvals: Approvals) -> Case {
   claim every each in result.mismatches { not approvals.names(result.pair.id, each) }
   claim is_permutation(result.approved + result.mismatches, differences.find(fields, result.pair))
 
+  claim if fields.all_distinct(field => field) { result.approved.all_distinct(each => each.field) }
+
   // Whatever is approved, a case that lacks a result disagrees.
   claim if result.pair.before is none or result.pair.after is none {
     result.outcome() == :disagrees
@@ -46,8 +58,4 @@ pub fn Case.outcome(self) -> Outcome {
 
   if not @mismatches.is_empty() { return :disagrees }
   if @approved.is_empty() { :agrees } else { :approved }
-}
-
-pub fn Study.count(self, outcome: Outcome) -> Int {
-  @cases.count(case => case.outcome() == outcome)
 }
