@@ -59,8 +59,17 @@ fn optional_cell(row: Row, position: Size?) -> Text? {
   if text.is_empty() { none } else { text }
 }
 
-// Returns the approval that excuses this difference. One that names the case comes first.
-pub fn Approvals.find(self, case: Str, difference: Difference) -> Scope? {
+// This is the approval that excuses the difference. One that names the case comes first.
+pub spec fn Approvals.credits(self, scope: Scope, case: Text, difference: Difference) -> Bool {
+  @reasons.has(scope)
+    and difference.field == scope.field
+    and difference.change == :amount(scope.amount)
+    and (scope.case == case or (scope.case is none and not @reasons.has(Scope { ..scope, case })))
+}
+
+pub fn Approvals.find(self, case: Text, difference: Difference) -> Scope? {
+  claim every scope: Scope { (result == scope) == @credits(scope, case, difference) }
+
   field = try difference.field
   :amount(amount) = difference.change else return none
   for_this_case = Scope { field, amount, case }
@@ -78,7 +87,7 @@ pub spec fn Approvals.names(self, case: Str, difference: Difference) -> Bool {
   }
 }
 
-pub fn Approvals.excuses(self, case: Str, difference: Difference) -> Bool {
+pub fn Approvals.excuses(self, case: Text, difference: Difference) -> Bool {
   claim result == @names(case, difference)
 
   @find(case, difference) is not none

@@ -1,8 +1,8 @@
 // Words the report for analysts.
 import printf
 import unicode
-import ./amounts { Amount }
-import ./approvals { Approvals, Scope }
+import ./amounts
+import ./approvals { Approvals }
 import ./cells { Cell }
 import ./differences { Difference }
 import ./findings { Findings, Pattern }
@@ -61,24 +61,10 @@ fn summary_section(counted: Summary, pattern_count: Size) -> Text {
   unicode.format_table(rows, [:left, :right])
 }
 
-// Approvals that differ only in their case share a row. One that excused nothing shows a 0.
 fn approvals_section(compared: Study, approved: Approvals) -> Text {
-  var uses = Map<Scope, Int>()
-  for case in compared.cases {
-    for difference in case.approved {
-      uses.increment(approved.find(case.pair.id, difference) else panic("it was approved"))
-    }
-  }
-
-  var counts = Map<(Text, Amount, Text), Int>()
-  for scope, reason in approved.reasons {
-    counts.get_or_insert((scope.field, scope.amount, reason), 0) += uses.get(scope) else 0
-  }
-
-  var rows = List<List<Text>>()
-  for (field, amount, reason), count in counts {
-    rows.push([field, amounts.signed(amount), count.with_commas(), reason])
-  }
+  rows: List<List<Text>> = summary.approval_counts(compared, approved).map((row, count) => {
+    [row.field, amounts.signed(row.amount), count.with_commas(), row.reason]
+  })
 
   header: List<Text> = ["field", "amount", "cases", "reason"]
   section("APPROVED DIFFERENCES", header, [:left, :right, :right], rows)

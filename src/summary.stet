@@ -1,7 +1,9 @@
-// The counts at the top of the report.
-import ./differences
+// The counts at the top of the report, and those beside the approvals.
+import ./amounts { Amount }
+import ./approvals { Approvals }
+import ./differences { Difference }
 import ./findings { Findings }
-import ./study { Study }
+import ./study { Case, Study }
 
 pub data Summary {
   cases: Int,
@@ -35,4 +37,72 @@ pub fn of(compared: Study, found: Findings) -> Summary {
     explained: found.patterns.sum(pattern => pattern.mismatches.size),
     unexplained: found.unexplained.size,
   }
+}
+
+// Approvals that differ only in their case share a row of the report.
+pub data ApprovalRow { field: Text, amount: Amount, reason: Text }
+
+spec fn ApprovalRow.excuses(self, approved: Approvals, id: Text, difference: Difference) -> Bool {
+  any scope, reason in approved.reasons {
+    approved.credits(scope, id, difference)
+      and scope.field == @field
+      and scope.amount == @amount
+      and reason == @reason
+  }
+}
+
+spec fn ApprovalRow.is_used_by(self, approved: Approvals, case: Case) -> Bool {
+  any difference in case.approved { @excuses(approved, case.pair.id, difference) }
+}
+
+// Returns how many cases each row's approvals were used for, even if that's 0.
+pub fn approval_counts(compared: Study, approved: Approvals) -> Map<ApprovalRow, Int> {
+  claim every row: ApprovalRow {
+    result.has(row) == any scope, reason in approved.reasons {
+      row == ApprovalRow { field: scope.field, amount: scope.amount, reason }
+    }
+  }
+
+  claim every row, count in result {
+    count == compared.cases.count(case => row.is_used_by(approved, case))
+  }
+
+  var counts = Map<ApprovalRow, Int>()
+  for scope, reason in approved.reasons {
+    counts[ApprovalRow { field: scope.field, amount: scope.amount, reason }] = 0
+  }
+
+  spec rows = counts
+  for at, case in compared.cases {
+    invariant every row: ApprovalRow { counts.has(row) == rows.has(row) }
+    invariant every row, count in counts {
+      count == compared.cases[..at].count(each => row.is_used_by(approved, each))
+    }
+
+    spec earlier = counts
+    for done, difference in case.approved {
+      invariant every row: ApprovalRow { counts.has(row) == rows.has(row) }
+      invariant every row, count in counts {
+        count
+          == earlier[row]
+            + if any each in case.approved[..done] { row.excuses(approved, case.pair.id, each) } {
+              1
+            } else {
+              0
+            }
+      }
+
+      counts[row_of(approved, case.pair.id, difference)] += 1
+    }
+  }
+
+  counts
+}
+
+fn row_of(approved: Approvals, id: Text, difference: Difference) -> ApprovalRow {
+  claim every row: ApprovalRow { (row == result) == row.excuses(approved, id, difference) }
+  claim difference.field == result.field
+
+  scope = approved.find(id, difference) else panic("it was approved")
+  ApprovalRow { field: scope.field, amount: scope.amount, reason: approved.reasons[scope] }
 }
