@@ -4,7 +4,7 @@ import unicode
 import ./amounts
 import ./approvals { Approvals }
 import ./cells { Cell }
-import ./differences { Difference }
+import ./differences { Difference, is_agreed }
 import ./findings { Findings, Pattern }
 import ./groups { Mismatch }
 import ./samples { Sample, Sampler }
@@ -149,16 +149,21 @@ fn samples_table(compared: Study, pattern: Pattern, picked: [Sample]) -> Text {
   header: List<Text> = ["", "case", "old", "new"]
   var rows: List<List<Text>> = [header + named.map(input => compared.inputs[input])]
   for sample in picked {
-    case = compared.cases[sample.mismatch.case]
-    rows.push(sample_row(case, field, named))
-    similar = compared.cases[sample.similar else continue]
-    rows.push(sample_row(similar, field, named) + [other_inputs(compared, named, case, similar)])
+    rows.push(sample_row(compared, sample.mismatch.case, field, named))
+    similar = sample.similar else continue
+    note =
+      other_inputs(compared, named, compared.cases[sample.mismatch.case], compared.cases[similar])
+    rows.push(sample_row(compared, similar, field, named) + [note])
   }
 
   unicode.format_table(rows, [:left, :left, :right, :right])
 }
 
-fn sample_row(case: Case, field: Size?, named: [Size]) -> List<Text> {
+fn sample_row(compared: Study, at: Size, field: Size?, named: [Size]) -> List<Text> {
+  claim result.size >= 2 and result[1] == compared.cases[at].pair.id
+  claim (result[0] == "  agrees") == is_agreed(compared.fields, compared.cases[at].pair)
+
+  case = compared.cases[at]
   label = match case.outcome() {
     :disagrees => "disagrees"
     :agrees => "  agrees"

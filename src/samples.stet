@@ -1,6 +1,7 @@
 // Picks a pattern's sample cases, and for each the most similar case that agreed.
 import ./cells { Cell }
 import ./conditions { Condition, Scale }
+import ./differences { is_agreed }
 import ./findings { Pattern }
 import ./groups { Mismatch }
 import ./study { Study }
@@ -27,12 +28,21 @@ pub fn Sampler.new(compared: Study) -> Sampler {
   Sampler { compared, spans }
 }
 
+// The case really agreed. Only if none did may it be one that differs as approved, and only if
+// all of them disagree is there none.
+spec fn may_be_shown(compared: Study, similar: Size?) -> Bool {
+  at = similar else return every case in compared.cases { case.mismatches.size > 0 }
+  shown = compared.cases.get(at) else return false
+  shown.mismatches.size == 0
+    and (is_agreed(compared.fields, shown.pair)
+      or every case in compared.cases { not is_agreed(compared.fields, case.pair) })
+}
+
 // Returns at most `wanted` samples, spread evenly through the pattern's mismatches.
 pub fn Sampler.pick(self, pattern: Pattern, wanted: Size) -> List<Sample> {
+  claim result.size == min(wanted, pattern.mismatches.size)
   claim every sample in result { pattern.mismatches.has(sample.mismatch) }
-  claim every sample in result {
-    if sample.similar is some(at) { @compared.cases[at].mismatches.is_empty() }
-  }
+  claim every sample in result { may_be_shown(@compared, sample.similar) }
 
   count = min(wanted, pattern.mismatches.size)
   List.filled_by(count, turn => {
@@ -52,12 +62,23 @@ fn all_but_one(condition: Condition, turn: Size) -> Condition {
 // Prefers a case that meets more of the `held` terms, and then a nearer one. A case that differs
 // only as approved stands in if none agrees, as when an approved change touches every case.
 fn Sampler.most_similar(self, inputs: [Cell], held: Condition) -> Size? {
-  claim if result is some(at) {
-    at < @compared.cases.size and @compared.cases[at].mismatches.is_empty()
-  }
+  claim may_be_shown(@compared, result)
 
   var best: Size? = none, best_key = (true, Int.max_value(), 0.0)
   for at, case in @compared.cases {
+    invariant if best is some(chosen) {
+      chosen < at
+        and @compared.cases[chosen].outcome() == if best_key.0 { :approved } else { :agrees }
+    } else {
+      best_key.0
+        and best_key.1 == Int.max_value()
+        and every each in @compared.cases[..at] { each.outcome() == :disagrees }
+    }
+
+    invariant if best_key.0 {
+      every each in @compared.cases[..at] { each.outcome() != :agrees }
+    }
+
     if case.outcome() == :disagrees { continue }
     is_stand_in = case.outcome() == :approved
     unmet = held.terms.count(term => not term.holds(case.pair.inputs))
