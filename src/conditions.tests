@@ -1,3 +1,4 @@
+import ./analyst
 import ./fixtures { amount }
 
 // Returns a test's wording, and which of these values pass it.
@@ -45,4 +46,29 @@ test "a condition needs all of its terms" {
   expect condition.covers([Cell("a"), Cell("")])
   expect not condition.covers([Cell("a"), Cell("b")])
   expect Condition { terms: [] }.covers([Cell("a")])
+}
+
+// A cell of every kind, and dates in every month and on every weekday.
+const written = """
+  ,shop,blank,n/a,0,-0.5,0.001,2,2.0,2.5,10,1200,2026,1900-03-01,2000-02-29,2024-02-29,2025-12-31,
+  2026-01-01,2026-01-31,2026-02-01,2026-03-02,2026-04-14,2026-05-15,2026-06-30,2026-07-04,
+  2026-08-09,2026-09-10,2026-10-21,2026-11-02,9999-12-31
+  """
+
+test "every wording is true of just the cells that its test passes" {
+  cells = written.split(',').map(cell => copy cell.trim())
+  for mark in cells {
+    value = Cell(mark).value
+    var tests: List<Test> = [:equals(value), :differs(value)]
+    for scale in Scale.all {
+      point = scale.point(value) else continue
+      for relation in Relation.all { tests.push(:on_scale(scale, relation, point)) }
+    }
+
+    for tested in tests {
+      words = tested.describe()
+      passed = cells.filter(cell => Term { input: 0, test: tested }.holds([Cell(cell)]))
+      expect (words, passed) == (words, cells.filter(cell => analyst.meets(cell, words)))
+    }
+  }
 }

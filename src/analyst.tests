@@ -1,0 +1,83 @@
+// Reads the program's words as an analyst would, and says whether they're true of a cell as it was
+// written. It calls nothing of the program's, and has its own numbers and calendar.
+
+const months =
+  "January February March April May June July August September October November December"
+
+const weekdays = "Monday Tuesday Wednesday Thursday Friday Saturday Sunday"
+
+// Returns a number in thousandths, or none for any other cell.
+pub fn number(cell: Str) -> Int? {
+  (whole, fraction) = cell.cut('.')
+  places = fraction else ""
+  if whole.is_empty() or places.size > 3 { return none }
+  (whole + places.pad_end(3, '0')).to_int()
+}
+
+// Reads a number that the program printed.
+pub fn stated(word: Str) -> Int {
+  number(word.replace(",", "")) else panic("not a number: {word}")
+}
+
+pub fn is_same(this: Str, that: Str) -> Bool {
+  this == that or (number(this) is not none and number(this) == number(that))
+}
+
+// Months and weekdays count from 0.
+data Day { month: Int, day: Int, weekday: Int }
+
+fn day_of(cell: Str) -> Day? {
+  [some(year), some(month), some(day)] = cell.split('-').map(part => part.to_int()) else return none
+
+  // Zeller's congruence, in which a year begins in March and a week on Saturday.
+  (y, m) = if month < 3 { (year - 1, month + 12) } else { (year, month) }
+  from_saturday = day + 13 * (m + 1) / 5 + y + y / 4 - y / 100 + y / 400
+  Day { month: month - 1, day, weekday: (from_saturday + 5) % 7 }
+}
+
+fn place(names: Str, name: Str) -> Int {
+  names.words().list().find_where(each => each == name) else panic("unknown name: {name}")
+}
+
+fn is_value(cell: Str, word: Str) -> Bool {
+  if word == "blank" { return cell.is_empty() }
+  if number(cell) is none and day_of(cell) is none {
+    word == "\"{cell}\""
+  } else {
+    is_same(cell, word)
+  }
+}
+
+// Takes the words that follow an input's name, such as "is in February".
+pub fn meets(cell: Str, words: Str) -> Bool {
+  match words.words().list() {
+    ["is", value] => is_value(cell, value)
+    ["is", "not", value] => not is_value(cell, value)
+    ["is", "at", "least", mark] => number(cell) is some(n) and n >= stated(mark)
+    ["is", "at", "most", mark] => number(cell) is some(n) and n <= stated(mark)
+    ["is", "a", "number", "other", "than", mark] => number(cell) is some(n) and n != stated(mark)
+    else => day_of(cell) is some(date) and date_meets(cell, date, words)
+  }
+}
+
+fn date_meets(cell: Str, date: Day, words: Str) -> Bool {
+  match words.replace(" of the month", "").words().list() {
+    ["is", "on", "or", "after", mark] => cell >= mark
+    ["is", "on", "or", "before", mark] => cell <= mark
+    ["is", "in", month] => date.month == place(months, month)
+    ["is", "in", "a", "month", "other", "than", month] => date.month != place(months, month)
+    ["is", "in", from, "to", to] => place(months, from) <= date.month <= place(months, to)
+    ["is", "on", from, "to", to] => place(weekdays, from) <= date.weekday <= place(weekdays, to)
+    ["is", "on", "day", day, "or", "later"] => date.day * 1000 >= stated(day)
+    ["is", "on", "day", day, "or", "earlier"] => date.day * 1000 <= stated(day)
+    ["is", "on", "day", day] | ["is", "on", day] => is_on(cell, date, day)
+    ["is", "on", "a", "day", "other", "than", day] => not is_on(cell, date, day)
+    else => panic("unknown term: {words}")
+  }
+}
+
+// `day` is a whole date, a day of the month or a weekday.
+fn is_on(cell: Str, date: Day, day: Str) -> Bool {
+  if day_of(day) is not none { return cell == day }
+  if day.to_int() is some(n) { date.day == n } else { date.weekday == place(weekdays, day) }
+}
