@@ -81,3 +81,40 @@ fn is_on(cell: Str, date: Day, day: Str) -> Bool {
   if day_of(day) is not none { return cell == day }
   if day.to_int() is some(n) { date.day == n } else { date.weekday == place(weekdays, day) }
 }
+
+// Writes thousandths as the list does, as in -1200.5.
+pub fn plain(amount: Int) -> Text {
+  digits = "{amount.abs() / 1000}.{(amount.abs() % 1000).zero_pad(3)}"
+  var text = if amount < 0 { "-{digits}" } else { digits }
+  while text.ends_with("0") { _ = text.pop() }
+  text.trim_suffix(".")
+}
+
+// Writes thousandths as the report does, as in +1,200.50.
+pub fn signed(amount: Int) -> Text {
+  sign = if amount > 0 { "+" } else if amount < 0 { "-" } else { "" }
+  whole = "{sign}{(amount.abs() / 1000).with_commas()}"
+  places = (amount.abs() % 1000).zero_pad(3)
+  if places == "000" { whole } else { "{whole}.{places.trim_suffix("0")}" }
+}
+
+// Takes the words that follow a result's name, such as "is higher by 2%".
+pub fn is_change(was: Str, now: Str, words: Str) -> Bool {
+  (some(before), some(after)) = (number(was), number(now))
+    else return words == "has assorted changes of text"
+      or words == "changes from \"{was}\" to \"{now}\""
+
+  size = (after - before).abs()
+  extent = words.strip_prefix(if after > before { "is higher by " } else { "is lower by " })
+    else return false
+  match extent.words().list() {
+    ["under", "0.01"] => size < 10
+    [low, "to", "under", high] =>
+      stated(low) <= size < stated(high) and stated(high) == 10 * stated(low)
+    [share] if share.ends_with("%") => {
+      (size * 100_000 - before.abs() * stated(share.trim_suffix("%"))).abs() <= 10 * 100_000
+    }
+    [exact] => size == stated(exact)
+    else => panic("unknown size: {words}")
+  }
+}

@@ -1,0 +1,260 @@
+// Runs the whole program, and recounts every line that it prints from the model. Only the choices
+// that the program is free to make are taken from its output: the groups' names, the conditions and
+// which cases are shown.
+import csv
+import server/scenarios { run_command }
+import ./analyst { signed }
+import ./trial { Difference, Trial, Verdict, fields, input_of, inputs, meets_all }
+
+// A difference that isn't approved, with where the list puts it. The rank is 0 if it's unexplained.
+data Mismatch { difference: Difference, group: Text, rank: Int }
+
+type Recount {
+  trial: Trial,
+  verdicts: List<Verdict>,
+  differences: List<Difference>,
+  mismatches: List<Mismatch> = [],
+  unread: Deque<Text> = Deque(),  // the report's lines, without their padding
+}
+
+// Returns the patterns' headlines.
+pub fn check(run: Trial) -> List<Text> {
+  run.write_files()
+  ids = List.filled_by(run.cases.size, id => id)
+  var recount = Recount {
+    trial: run,
+    verdicts: ids.map(id => run.verdict(id)),
+    differences: ids.flat_map(id => run.differences(id)),
+  }
+
+  listing = run_command("{run.arguments()} --list")
+  report = run_command(run.arguments())
+  exit_code = u8(Int(recount.verdicts.has(:disagrees)))
+  expect listing.exit_code == exit_code and report.exit_code == exit_code
+  recount.check_list(csv.rows(listing.stdout, ',')[1..])
+
+  for line in report.stdout.lines() {
+    if not line.is_blank() { recount.unread.push_back(unpadded(line)) }
+  }
+
+  recount.check_summary()
+  recount.check_approvals()
+  recount.check_totals()
+  recount.check_groups()
+  headlines = recount.check_patterns()
+  recount.check_unexplained()
+  expect recount.unread.first() is none
+  headlines
+}
+
+fn unpadded(line: Str) -> Text { line.words().list().join(" ") }
+
+fn Recount.next_line(edit self) -> Text { @unread.pop_front() else "(the end of the report)" }
+
+fn Recount.expect_line(edit self, line: Str) {
+  printed = @next_line()
+  expect printed == unpadded(line)
+}
+
+fn Recount.expect_table(edit self, title: Str, header: Str, rows: [Text]) {
+  if rows.is_empty() { return }
+  @expect_line(title)
+  @expect_line(header)
+  for row in rows { @expect_line(row) }
+}
+
+fn Recount.check_list(edit self, rows: [List<Text>]) {
+  expect rows.size == @differences.size
+  for each in @differences {
+    row = rows.first_where(row => row[0] == "{each.id}" and row[1] == each.field)
+      else panic("{each} isn't listed")
+    expect row[2..5] == [each.was, each.now, each.amount.map(analyst.plain) else ""]
+    if each.approval is not none {
+      expect row[5..] == ["approved", "", ""]
+      continue
+    }
+
+    rank = row[6].to_int() else 0
+    expect row[5] == if rank == 0 { "unexplained" } else { "explained" }
+    expect @trial.is_in(each, row[7])
+    @mismatches.push(Mismatch { difference: each, group: row[7], rank })
+  }
+}
+
+fn Recount.pattern_count(self) -> Int { @mismatches.map(each => each.rank).max() else 0 }
+
+fn Recount.check_summary(edit self) {
+  @expect_line("Cases compared {@trial.cases.size}")
+  @expect_line("agreeing {@verdicts.count(each => each == :agrees)}")
+  @expect_line("differing only as approved {@verdicts.count(each => each == :approved)}")
+  @expect_line("disagreeing {@verdicts.count(each => each == :disagrees)}")
+  @expect_line("Mismatches {@mismatches.size}")
+  @expect_line(
+    "in {@pattern_count().with_noun("pattern")} {@mismatches.count(each => each.rank > 0)}"
+  )
+  @expect_line("unexplained {@mismatches.count(each => each.rank == 0)}")
+}
+
+fn Recount.check_approvals(edit self) {
+  var rows = List<Text>()
+  for written in @trial.approvals {
+    kept = @trial.approval(written.field, written.amount, written.case) else panic("it was written")
+    cases = @differences.count(each => {
+      each.approval is some(used)
+        and (used.field, used.amount, used.reason) == (kept.field, kept.amount, kept.reason)
+    })
+
+    rows.push_unique("{kept.field} {signed(kept.amount)} {cases} {kept.reason}")
+  }
+
+  @expect_table("APPROVED DIFFERENCES", "field amount cases reason", rows)
+}
+
+fn amounts_of(mismatches: [Mismatch]) -> List<Int> {
+  mismatches.filter_map(each => each.difference.amount)
+}
+
+fn Recount.check_totals(edit self) {
+  var rows = List<Text>()
+  for field in fields {
+    amounts = amounts_of(@mismatches.filter(each => each.difference.field == field))
+    if amounts.is_empty() { continue }
+    higher = amounts.sum(amount => max(amount, 0))
+    rows.push("{field} {signed(higher)} {signed(amounts.sum() - higher)}")
+  }
+
+  @expect_table("TOTALS OF THE MISMATCHES", "field new is higher new is lower", rows)
+}
+
+fn Recount.check_groups(edit self) {
+  var rows = List<Text>()
+  for group in @mismatches.group_by(each => each.group).values().sorted_by(group => -group.size) {
+    amounts = amounts_of(group)
+    total = if amounts.is_empty() { "" } else { signed(amounts.sum()) }
+    rows.push("{group[0].group} {group.size} {total}")
+  }
+
+  @expect_table("GROUPS", "difference mismatches total", rows)
+}
+
+fn Recount.check_patterns(edit self) -> List<Text> {
+  var headlines = List<Text>(), weights = List<(Int, Int)>()
+  if @pattern_count() > 0 { @expect_line("PATTERNS") }
+  for rank in 1..=@pattern_count() {
+    assigned = @mismatches.filter(each => each.rank == rank)
+    expect assigned.size >= @trial.min_cases
+    group = assigned[0].group
+    line = @next_line()
+    condition = line.strip_prefix("{rank}. {group} ") else panic("\"{line}\" isn't about {group}")
+    terms = terms_of(condition)
+    expect terms.size <= @trial.max_terms
+
+    // It takes only mismatches that it describes, and leaves none of those unexplained.
+    for each in @mismatches {
+      is_described =
+        each.group == group and meets_all(@trial.cases[each.difference.id].inputs, terms)
+      expect if is_described { each.rank > 0 } else { each.rank != rank }
+    }
+
+    @expect_line(explains_line(assigned))
+    @check_coverage(terms)
+    @check_samples(assigned, terms)
+    headlines.push("{group} {condition}")
+    weights.push((assigned.size, amounts_of(assigned).sum().abs()))
+  }
+
+  expect weights.reversed() == weights.sorted()
+  headlines
+}
+
+fn terms_of(condition: Str) -> List<Text> {
+  if condition == "whatever the inputs" { return [] }
+  terms = condition.strip_prefix("when ") else panic("not a condition: {condition}")
+  terms.split_text(" and ").map(term => copy term)
+}
+
+fn explains_line(assigned: [Mismatch]) -> Text {
+  start = "Explains {assigned.size.with_noun("mismatch", "mismatches")}"
+  amounts = amounts_of(assigned).sorted_by(amount => amount.abs())
+  if amounts.is_empty() { return "{start}." }
+  (least, most) = (signed(amounts[0]), signed(amounts[amounts.size - 1]))
+  range = if least == most { "{least} each" } else { "from {least} to {most}" }
+  "{start}, totaling {signed(amounts.sum())} ({range})."
+}
+
+fn Recount.check_coverage(edit self, terms: [Text]) {
+  var covered = List<Verdict>()
+  for id, case in @trial.cases {
+    if meets_all(case.inputs, terms) { covered.push(@verdicts[id]) }
+  }
+
+  [agreeing, approved, disagreeing] = [Verdict.agrees, :approved, :disagrees].map(
+    verdict => covered.count(each => each == verdict)
+  ) else panic("there are three")
+  rest = if approved == 0 { "" } else { ", {approved} differing only as approved" }
+  @expect_line(
+    "Covers {covered.size.with_noun("case")}: {disagreeing} disagreeing, {agreeing} agreeing{rest}."
+  )
+  expect disagreeing * 100 >= covered.size * @trial.min_share
+}
+
+fn Recount.check_samples(edit self, assigned: [Mismatch], terms: [Text]) {
+  if @trial.samples == 0 { return }
+  named = Set.of(terms.map(input_of)).keys()
+  field = fields.find(assigned[0].difference.field)
+  @expect_line("case old new {named.map(input => inputs[input]).join(" ")}")
+
+  var unshown = Set.of(assigned.map(each => each.difference.id))
+  for _ in 0..min(@trial.samples, assigned.size) {
+    sample = @next_id()
+    expect unshown.has(sample)
+    unshown.retain(id => id != sample)
+    @expect_line(@sample_row(sample, field, named))
+    if @verdicts.all(each => each == :disagrees) { continue }
+
+    similar = @next_id()
+    expect @verdicts[similar] == if @verdicts.has(:agrees) { :agrees } else { :approved }
+    @expect_line("{@sample_row(similar, field, named)} {@other_inputs(sample, similar, named)}")
+  }
+}
+
+// Looks ahead to the case in the next row of samples.
+fn Recount.next_id(self) -> Int {
+  line = @unread.first() else panic("a sample is missing")
+  line.words().get(1)?.to_int() else panic("not a sample: {line}")
+}
+
+fn shown(cell: Str) -> Text {
+  if cell.is_empty() { "(blank)" } else { cell }
+}
+
+fn answer(cells: List<Text>?, field: Size?) -> Text {
+  given = cells else return "(missing)"
+  if field is some(at) { shown(given[at]) } else { "(given)" }
+}
+
+fn Recount.sample_row(self, id: Int, field: Size?, named: [Size]) -> Text {
+  case = @trial.cases[id]
+  cells = named.map(input => shown(case.inputs[input])).join(" ")
+  "{@verdicts[id].name} {id} {answer(case.before, field)} {answer(case.after, field)} {cells}"
+}
+
+fn Recount.other_inputs(self, sample: Int, similar: Int, named: [Size]) -> Text {
+  var names = List<Text>()
+  for at, name in inputs {
+    is_same = analyst.is_same(@trial.cases[sample].inputs[at], @trial.cases[similar].inputs[at])
+    if not is_same and not named.has(at) { names.push(name) }
+  }
+
+  if names.is_empty() { "" } else { "(also differs in {names.join(", ")})" }
+}
+
+fn Recount.check_unexplained(edit self) {
+  rows = @mismatches.filter(each => each.rank == 0).map(mismatch => {
+    each = mismatch.difference
+    if each.field.is_empty() { return "{each.id} {@trial.cases[each.id].lack()}" }
+    "{each.id} {each.field} {shown(each.was)} {shown(each.now)} {each.amount.map(signed) else "text"}"
+  })
+
+  @expect_table("UNEXPLAINED", "case field old new difference", rows)
+}

@@ -1,0 +1,120 @@
+// A plain model of one run: its files as they're written, and the differences in them. It calls
+// nothing of the program's. A case's id is its position, and amounts are in thousandths.
+import server/scenarios { write_file }
+import ./analyst
+
+pub const inputs: List<Text> = ["kind", "sites", "area", "filed"]
+pub const fields: List<Text> = ["fee", "tax", "status"]
+
+pub data Case { inputs: List<Text>, before: List<Text>?, after: List<Text>? }
+pub data Approval { field: Text, amount: Int, case: Int?, reason: Text }
+
+pub data Trial {
+  cases: List<Case>,
+  approvals: List<Approval>,
+  max_terms: Int = 3,
+  min_cases: Int = 3,
+  min_share: Int = 50,
+  samples: Int = 3,
+}
+
+// The field is empty if a result is missing.
+pub data Difference {
+  id: Int,
+  field: Text,
+  was: Text,
+  now: Text,
+  amount: Int?,
+  approval: Approval?,
+}
+
+pub type Verdict = agrees | approved | disagrees
+
+// The new system's rows and columns are in another order than the old system's.
+pub fn Trial.write_files(self) {
+  var cases = "id,{inputs.join(",")}\n", before = "id,{fields.join(",")}\n"
+  for id, case in @cases {
+    cases.add("{id},{case.inputs.join(",")}\n")
+    if case.before is some(cells) { before.add("{id},{cells.join(",")}\n") }
+  }
+
+  var after = "{fields.reversed().join(",")},id\n"
+  for id, case in reverse @cases {
+    if case.after is some(cells) { after.add("{cells.reversed().join(", ")}, {id}\n") }
+  }
+
+  var approved = "reason,case,amount,field\n"
+  for each in @approvals {
+    case = each.case.map(id => "{id}") else ""
+    approved.add("{each.reason},{case},{analyst.plain(each.amount)},{each.field}\n")
+  }
+
+  write_file("cases", cases)
+  write_file("old", before)
+  write_file("new", after)
+  write_file("ok", approved)
+}
+
+pub fn Trial.arguments(self) -> Text {
+  limits = "--max-terms {@max_terms} --min-cases {@min_cases} --min-share {@min_share}"
+  "cases old new --approved ok {limits} --samples {@samples}"
+}
+
+// Of two rows that approve the same thing, the later one counts.
+pub fn Trial.approval(self, field: Str, amount: Int, case: Int?) -> Approval? {
+  @approvals.last_where(each => each.field == field and each.amount == amount and each.case == case)
+}
+
+pub fn Trial.differences(self, id: Int) -> List<Difference> {
+  (some(before), some(after)) = (@cases[id].before, @cases[id].after)
+    else return [Difference { id, field: "", was: "", now: "", amount: none, approval: none }]
+
+  var found = List<Difference>()
+  for at, field in fields {
+    if analyst.is_same(before[at], after[at]) { continue }
+    var each = Difference {
+      id,
+      field,
+      was: before[at],
+      now: after[at],
+      amount: none,
+      approval: none,
+    }
+
+    if analyst.number(each.was) is some(was) and analyst.number(each.now) is some(now) {
+      each.amount = now - was
+      each.approval = @approval(field, now - was, id) else @approval(field, now - was, none)
+    }
+
+    found.push(each)
+  }
+
+  found
+}
+
+pub fn Trial.verdict(self, id: Int) -> Verdict {
+  found = @differences(id)
+  if found.is_empty() { return :agrees }
+  if found.all(each => each.approval is not none) { :approved } else { :disagrees }
+}
+
+pub fn Case.lack(self) -> Text {
+  if @before is none and @after is none { return "no result from either system" }
+  "no result from the {if @before is none { "old" } else { "new" }} system"
+}
+
+// Says whether a group's name is true of the difference.
+pub fn Trial.is_in(self, difference: Difference, group: Str) -> Bool {
+  if difference.field.is_empty() { return group == @cases[difference.id].lack() }
+  words = group.strip_prefix("{difference.field} ") else return false
+  analyst.is_change(difference.was, difference.now, words)
+}
+
+// Returns the position of the input that a term such as "sites is 2" names.
+pub fn input_of(term: Str) -> Size {
+  inputs.find_where(name => term.starts_with("{name} ")) else panic("unknown input: {term}")
+}
+
+pub fn meets_all(cells: [Text], terms: [Text]) -> Bool {
+  terms.all(term => analyst.meets(cells[input_of(term)], term.cut(' ').1 else ""))
+}
