@@ -46,6 +46,11 @@ test "uncommon amounts are grouped by their power of ten" {
   ]
 }
 
+test "an amount needs three mismatches to have its own group" {
+  expect grouped("0>7 0>7") == ["2: fee is higher by 1 to under 10"]
+  expect grouped("0>7 0>7 0>7") == ["3: fee is higher by 7"]
+}
+
 test "an amount needs one in twenty of its field's mismatches to have its own group" {
   expect grouped("0>1 ".repeat(57) + "0>7 0>7 0>7")[1] == "3: fee is higher by 7"
   expect grouped("0>1 ".repeat(58) + "0>7 0>7 0>7")[1] == "3: fee is higher by 1 to under 10"

@@ -144,6 +144,22 @@ test "bad input exits with 2, and says where it is" with scenarios {
   })
 }
 
+test "approvals that can't be read stop the run, even if the systems agree" with scenarios {
+  with_one_case(() => {
+    expect run_command("cases old new --approved ok") == refused("ok: no such file or folder")
+    write_file("ok", "field,amount\nfee,any")
+    expect run_command("cases old new --approved ok")
+      == refused("ok: line 2: the amount must be a number, such as +5 or -0.01")
+  })
+}
+
+test "--ignore leaves out only the columns that it names" with scenarios {
+  with_files("x,id\n1,a", "id,fee,ran,by\na,5,mon,ann", "id,fee,ran,by\na,5,tue,bo", () => {
+    expect run_command("cases old new --key id --ignore ran").exit_code == 1
+    expect run_command("cases old new --key id --ignore ran --ignore by").exit_code == 0
+  })
+}
+
 test "a reader that goes away ends the tool with 141" with scenarios {
   with_one_case(() => {
     process = start_command("cases old new")

@@ -213,3 +213,17 @@ test "a case that differs as approved stands in only when none agrees" with scen
     expect recount.check(run) == [`status changes from "paid" to "due" when kind is "farm"`]
   })
 }
+
+test "cases that lack a result don't hide a pattern in the rest" with scenarios {
+  faults: List<Fault> = [
+    Fault { triggers: [], effect: :higher },
+    Fault { triggers: [:word], effect: :new_lost },
+  ]
+  run = planted(1, 40, faults, [])
+  scenarios.run(main.main, autostart: false, () => {
+    expect recount.check(run) == [
+      "fee is higher by 5 whatever the inputs",
+      `no result from the new system when kind is "farm"`,
+    ]
+  })
+}
