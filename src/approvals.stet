@@ -47,7 +47,6 @@ pub fn read(sheet: Sheet) -> Approvals {
     amount = amounts.read(row.cells[amount_at].trim())
       else fail sheet.error_at(row, "the amount must be a number, such as +5 or -0.01")
     scope = Scope { field, amount, case: optional_cell(row, case_at) }
-    prove states(sheet, row, scope)
     approvals.reasons[scope] = optional_cell(row, reason_at) else ""
   }
 

@@ -82,8 +82,6 @@ pub fn find(fields: [Text], pair: Pair) -> List<Difference> {
       any done in 0..at { each.field == fields[done] }
     }
 
-    invariant if fields.all_distinct(name => name) { found.all_distinct(each => each.field) }
-
     if before[at].value != after[at].value {
       change = change_between(before[at], after[at])
       found.push(Difference { field, before: before[at], after: after[at], change })

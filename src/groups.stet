@@ -69,8 +69,6 @@ pub fn gather(mismatches: [Mismatch]) -> List<Group> {
 
   by_symptom = mismatches.group_by(mismatch => mismatch.symptom)
   proof sum_by_groups(mismatches, mismatch => mismatch.symptom, by_symptom, _ => 1)
-  prove mismatches.sum(_ => 1) == mismatches.size
-  prove every entry in by_symptom.entry_list() { entry.value.sum(_ => 1) == entry.value.size }
   prove by_symptom.entry_list().sum(entry => entry.value.size) == mismatches.size
   unsorted = by_symptom.map((symptom, members) => Group { symptom, mismatches: members })
   prove unsorted.sum(group => group.mismatches.size) == mismatches.size

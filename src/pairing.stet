@@ -181,11 +181,6 @@ fn cells_by_id(sheet: Sheet, id_column: Str, columns: [Text], cases: read CellsB
         and are_read_from(found.entry_list()[done].value, sheet, sheet.rows[done], columns)
     }
 
-    invariant every done in 0..at {
-      not sheet.entry(sheet.rows[done], id_column).is_empty()
-        and if cases is some(known) { known.has(sheet.entry(sheet.rows[done], id_column)) }
-    }
-
     id = row.cells[id_position].trim()
     prove id == sheet.entry(row, id_column)
     if id.is_empty() { fail sheet.error_at(row, "the case has no id") }

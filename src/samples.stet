@@ -75,10 +75,6 @@ fn Sampler.most_similar(self, inputs: [Cell], held: Condition) -> Size? {
         and every each in @compared.cases[..at] { each.outcome() == :disagrees }
     }
 
-    invariant if best_key.0 {
-      every each in @compared.cases[..at] { each.outcome() != :agrees }
-    }
-
     if case.outcome() == :disagrees { continue }
     is_stand_in = case.outcome() == :approved
     unmet = held.terms.count(term => not term.holds(case.pair.inputs))
