@@ -46,16 +46,26 @@ The search can miss a pattern, and with few cases or a small group it may report
 On four cores, 200,000 cases with 5 inputs took about 4 seconds and 500 MB. With 28 inputs and 33 patterns, 30,000 cases took about 10 seconds.
 
 ## What's proved
-These hold for the cases once they're read and paired:
-- A case agrees just when both systems answered it with equal values in every compared field. Each field that differs is a difference of its own.
+The proofs start from the files' rows and columns, once the CSV has been split, and stop at the figures that are about to be printed.
+- Each case appears once, with its own inputs and the answers of its own id, each under the right field. An answer is missing just when that system has no row for the id.
+- Every result column is compared once, unless it's ignored. Files that can be paired beyond doubt are accepted, and any others are refused.
+- A case agrees just when both systems answered it with equal values in every compared field. Each field that differs is a difference of its own, and none is made up. A missing result names the right system.
+- If the approvals are accepted, they're just those that the rows state, and one applies to every case only if its row names none.
 - A difference is set aside just when an approval names its field and exact amount, for that case or for all. A missing result is never excused.
-- Every mismatch gets a group whose field, direction and size are true of it, so no group mixes directions. Totals add up higher and lower amounts separately.
+- Each mismatch is in just one group, whose field, direction and size are true of it. No group or pattern mixes directions. Totals add up higher and lower amounts separately, and a field's totals take all of its mismatches and no others.
+- The summary's counts of cases and mismatches are exact, and add up. So is the count of cases beside each approval, and every approval has its row.
 - A pattern's counts of agreeing, disagreeing and approved cases are exact for its condition.
 - Each mismatch is in just one pattern or is unexplained. A pattern takes only mismatches of its own group that meet its condition, and none ranks above one that explains more.
-- A sample is one of its pattern's mismatches, and its similar case has no mismatch.
+- A pattern has as many samples as were asked for, or as it has mismatches if that's fewer, and each is one of its mismatches.
+- If any case agreed, every sample has a similar case that really agreed. Otherwise it has one that differs only as approved, if there is one. A row of samples is labeled "agrees" just when its case did.
 
 ## What's only tested
-- Reading the files, numbers and dates, and pairing the rows.
-- That a condition's wording matches the cases that it selects, and that the report and the list print the proved results. Generated runs are recounted from the printed words, and a script recounts a run of 100,000 cases.
+- Splitting the CSV, and reading a cell as a number, a date or text. The proofs take a cell's value from the program's own reader.
+- Which approval files are refused, and which reason goes with each approval.
+- Which cases meet a term, since the proofs use the program's own test for that. Every wording of a term is tried against an independent reading of its words.
+- That each step is handed the right input, that the proved figures are printed in the right places and words, and the exit code. Generated runs have every line of the report and every row of the list recounted by a plain model. They include dates, blanks, decimals, percentages, changes of text, approvals for one case and results that either system lacks. A script recounts the patterns in 100,000 cases.
 - That the search finds planted faults, keeps to the options' limits and leaves random errors unexplained.
-- Which size a mismatch is grouped under, which mismatches go into each printed total, and which agreeing case is the most similar.
+- Which size a mismatch is grouped under, how ties are ranked, that no sample is repeated, and which agreeing case is the most similar.
+
+## What's checked as it runs
+The proofs cover runs that finish. An index out of range, a total that overflows or a failed lookup would stop the program with code 101, before it prints anything.
