@@ -112,6 +112,20 @@ test "a cell can't put control characters or extra lines in the report" with sce
   })
 }
 
+test "a quote in a value can't pass for the end of a term" with scenarios {
+  with_changed_status(`"x"" and id is ""d"`, () => {
+    expect run_command("cases old new").stdout.contains(
+      `1. status changes from "paid" to "x\" and id is \"d" when kind is "x\" and id is \"d"`
+    )
+  })
+}
+
+test "values that differ only by an unseen character aren't printed alike" with scenarios {
+  with_files("id\na", "id,status\na,paid", "id,status\na,paid\u{200e}", () => {
+    expect run_command("cases old new").stdout.ends_with(`paid  "paid\u{200e}"  text` + "\n")
+  })
+}
+
 test "--list has a row for each difference, and no cell that a spreadsheet would run"
     with scenarios {
   cases = "id,kind\na,x\nb,x\nc,x\nd,y\ne,y\nf,y\ng,y"
