@@ -29,4 +29,5 @@
 - Where two patterns of a group overlap, the one that was found first gets the mismatch. Patterns that explain equally many are ranked by their total amount.
 - A threshold is a value from one of the mismatched cases, so the real boundary may lie a little beyond it. A cell that's blank or text meets no threshold, but does meet "is not".
 - If no case agrees, a similar case is one that differs only as approved, and is labeled so.
+- The report writes a quote or a backslash in quoted text as `\"` or `\\`, and a character that can't be seen by its code, as in `\u{a0}`. A table quotes a value only if it could be misread.
 - `--list` begins with a byte-order mark, and puts a `'` before any cell that a spreadsheet would run as a formula.

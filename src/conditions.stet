@@ -2,6 +2,7 @@
 import time
 import ./amounts
 import ./cells { Cell, Value }
+import ./quoting
 
 // A way to put values in order. The last three are parts of a date.
 pub type Scale = number | date | month | weekday | day
@@ -103,6 +104,6 @@ fn value_text(value: Value) -> Text {
     :blank => "blank"
     :number(number) => amounts.plain(number)
     :date(date) => "{date}"
-    :text(text) => "\"{text}\""
+    :text(text) => quoting.quoted(text)
   }
 }

@@ -7,6 +7,7 @@ import ./cells { Cell }
 import ./differences { Difference, is_agreed }
 import ./findings { Findings, Pattern }
 import ./groups { Mismatch }
+import ./quoting
 import ./samples { Sample, Sampler }
 import ./study { Case, Study }
 import ./summary { Summary }
@@ -63,7 +64,7 @@ fn summary_section(counted: Summary, pattern_count: Size) -> Text {
 
 fn approvals_section(compared: Study, approved: Approvals) -> Text {
   rows: List<List<Text>> = summary.approval_counts(compared, approved).map((row, count) => {
-    [row.field, amounts.signed(row.amount), count.with_commas(), row.reason]
+    [quoting.if_needed(row.field), amounts.signed(row.amount), count.with_commas(), row.reason]
   })
 
   header: List<Text> = ["field", "amount", "cases", "reason"]
@@ -160,7 +161,7 @@ fn samples_table(compared: Study, pattern: Pattern, picked: [Sample]) -> Text {
 }
 
 fn sample_row(compared: Study, at: Size, field: Size?, named: [Size]) -> List<Text> {
-  claim result.size >= 2 and result[1] == compared.cases[at].pair.id
+  claim result.size >= 2 and result[1] == quoting.if_needed(compared.cases[at].pair.id)
   claim (result[0] == "  agrees") == is_agreed(compared.fields, compared.cases[at].pair)
 
   case = compared.cases[at]
@@ -172,7 +173,7 @@ fn sample_row(compared: Study, at: Size, field: Size?, named: [Size]) -> List<Te
 
   row: List<Text> = [
     label,
-    case.pair.id,
+    quoting.if_needed(case.pair.id),
     answer(case.pair.before, field),
     answer(case.pair.after, field),
   ]
@@ -186,7 +187,7 @@ fn answer(cells: read List<Cell>?, field: Size?) -> Text {
 }
 
 fn shown(cell: Cell) -> Text {
-  if cell.value is :blank { "(blank)" } else { cell.text }
+  if cell.value is :blank { "(blank)" } else { quoting.if_needed(cell.text) }
 }
 
 fn other_inputs(compared: Study, named: [Size], case: Case, similar: Case) -> Text {
@@ -207,17 +208,12 @@ fn unexplained_section(compared: Study, unexplained: [Mismatch]) -> Text {
 }
 
 fn difference_row(case: Case, difference: Difference) -> List<Text> {
+  id = quoting.if_needed(case.pair.id)
   change = match difference.change {
     :amount(amount) => amounts.signed(amount)
     :text => "text"
-    :no_result(missing) => return [case.pair.id, "", "", "", missing.text]
+    :no_result(missing) => return [id, "", "", "", missing.text]
   }
 
-  [
-    case.pair.id,
-    difference.field else "",
-    shown(difference.before),
-    shown(difference.after),
-    change,
-  ]
+  [id, difference.field else "", shown(difference.before), shown(difference.after), change]
 }

@@ -1,6 +1,7 @@
 // A symptom is what the mismatches of one group have in common: a field, a direction and a size.
 import ./amounts { Amount, cent }
 import ./differences { Difference, Missing }
+import ./quoting { quoted }
 
 pub type Direction = higher | lower
 
@@ -106,7 +107,7 @@ pub fn Symptom.field(self) -> Text? {
 pub fn Symptom.describe(self) -> Text {
   match self {
     :amount(field, direction, extent) => "{field} is {direction.name} by {extent.describe()}"
-    :text(field, before, after) => "{field} changes from \"{before}\" to \"{after}\""
+    :text(field, before, after) => "{field} changes from {quoted(before)} to {quoted(after)}"
     :other_text(field) => "{field} has assorted changes of text"
     :no_result(missing) => missing.text
   }
