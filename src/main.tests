@@ -50,6 +50,19 @@ test "approved differences are set aside, and an approval that excused nothing s
   })
 }
 
+test "an approval that excused nothing shows, even beside a like one that was used" with scenarios {
+  with_files("id\na\nb", "id,fee\na,5\nb,5", "id,fee\na,7\nb,5", () => {
+    write_file("ok", "field,amount,case,reason\nfee,2,a,Rate\nfee,2,b,Rate\nfee,2,typo,Rate")
+    expect run_command("cases old new --approved ok").stdout.ends_with("""
+      UNUSED APPROVALS
+        field  amount  case  reason
+        fee        +2  b     Rate
+        fee        +2  typo  Rate
+
+      """)
+  })
+}
+
 test "errors that add up to nothing are still reported" with scenarios {
   with_files("id\na\nb", "id,fee\na,50\nb,50", "id,fee\na,70\nb,30", () => {
     result = run_command("cases old new")
