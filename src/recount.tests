@@ -39,6 +39,7 @@ pub fn check(run: Trial) -> List<Text> {
 
   recount.check_summary()
   recount.check_approvals()
+  recount.check_unused_approvals()
   recount.check_totals()
   recount.check_groups()
   headlines = recount.check_patterns()
@@ -108,6 +109,18 @@ fn Recount.check_approvals(edit self) {
   }
 
   @expect_table("APPROVED DIFFERENCES", "field amount cases reason", rows)
+}
+
+fn Recount.check_unused_approvals(edit self) {
+  var rows = List<Text>()
+  for written in @trial.approvals {
+    kept = @trial.approval(written.field, written.amount, written.case) else panic("it was written")
+    if @differences.any(each => each.approval == kept) { continue }
+    case = kept.case.map(id => "{id}") else "(any)"
+    rows.push_unique("{kept.field} {signed(kept.amount)} {case} {kept.reason}")
+  }
+
+  @expect_table("UNUSED APPROVALS", "field amount case reason", rows)
 }
 
 fn amounts_of(mismatches: [Mismatch]) -> List<Int> {
