@@ -53,7 +53,7 @@ The proofs start from the files' rows and columns, once the CSV has been split, 
 - If the approvals are accepted, they're just those that the rows state, and one applies to every case only if its row names none.
 - A difference is set aside just when an approval names its field and exact amount, for that case or for all. A missing result is never excused.
 - Each mismatch is in just one group, whose field, direction and size are true of it. No group or pattern mixes directions. Totals add up higher and lower amounts separately, and a field's totals take all of its mismatches and no others.
-- The summary's counts of cases and mismatches are exact, and add up. So is the count of cases beside each approval, and every approval has its row.
+- The summary's counts of cases and mismatches are exact, and add up. So is the count of cases beside each approval, and every approval has its row. An approval is listed as unused just when no difference was credited to it.
 - A pattern's counts of agreeing, disagreeing and approved cases are exact for its condition.
 - Each mismatch is in just one pattern or is unexplained. A pattern takes only mismatches of its own group that meet its condition, and none ranks above one that explains more.
 - A pattern has as many samples as were asked for, or as it has mismatches if that's fewer, and each is one of its mismatches.

@@ -45,6 +45,10 @@ test "approved differences are set aside, and an approval that excused nothing s
         fee        +2      2  New rate
         fees       -1      0
 
+      UNUSED APPROVALS
+        field  amount  case   reason
+        fees       -1  (any)
+
       """
     expect run_command("cases old new --approved ok") == CommandResult { stdout: expected }
   })

@@ -25,6 +25,7 @@ pub fn text(
   sections = [
     summary_section(summary.of(compared, found), found.patterns.size),
     approvals_section(compared, approved),
+    unused_approvals_section(compared, approved),
     totals_section(compared, mismatches),
     groups_section(mismatches),
     patterns_section(compared, found.patterns, sample_count),
@@ -69,6 +70,15 @@ fn approvals_section(compared: Study, approved: Approvals) -> Text {
 
   header: List<Text> = ["field", "amount", "cases", "reason"]
   section("APPROVED DIFFERENCES", header, [:left, :right, :right], rows)
+}
+
+fn unused_approvals_section(compared: Study, approved: Approvals) -> Text {
+  rows: List<List<Text>> = summary.unused_approvals(compared, approved).map(scope => {
+    case = scope.case.map(id => quoting.if_needed(id)) else "(any)"
+    [quoting.if_needed(scope.field), amounts.signed(scope.amount), case, approved.reasons[scope]]
+  })
+
+  section("UNUSED APPROVALS", ["field", "amount", "case", "reason"], [:left, :right], rows)
 }
 
 fn totals_section(compared: Study, mismatches: [Mismatch]) -> Text {

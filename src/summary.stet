@@ -1,6 +1,6 @@
-// The counts at the top of the report, and those beside the approvals.
+// The counts at the top of the report, and what became of the approvals.
 import ./amounts { Amount }
-import ./approvals { Approvals }
+import ./approvals { Approvals, Scope }
 import ./differences { Difference }
 import ./findings { Findings }
 import ./study { Case, Study }
@@ -105,4 +105,37 @@ fn row_of(approved: Approvals, id: Text, difference: Difference) -> ApprovalRow 
 
   scope = approved.find(id, difference) else panic("it was approved")
   ApprovalRow { field: scope.field, amount: scope.amount, reason: approved.reasons[scope] }
+}
+
+spec fn is_credited(approved: Approvals, scope: Scope, case: Case) -> Bool {
+  any difference in case.approved { approved.credits(scope, case.pair.id, difference) }
+}
+
+// Returns the approvals that excused nothing, since a row that they share with others hides that.
+pub fn unused_approvals(compared: Study, approved: Approvals) -> List<Scope> {
+  claim every scope: Scope {
+    result.has(scope)
+      == (approved.reasons.has(scope)
+        and not any case in compared.cases { is_credited(approved, scope, case) })
+  }
+
+  var used = Set<Scope>()
+  for at, case in compared.cases {
+    invariant every scope: Scope {
+      used.has(scope) == any each in compared.cases[..at] { is_credited(approved, scope, each) }
+    }
+
+    spec earlier = used
+    for done, difference in case.approved {
+      invariant every scope: Scope {
+        used.has(scope)
+          == (earlier.has(scope)
+            or any each in case.approved[..done] { approved.credits(scope, case.pair.id, each) })
+      }
+
+      used.add(approved.find(case.pair.id, difference) else panic("it was approved"))
+    }
+  }
+
+  approved.reasons.keys().filter(scope => not used.has(scope))
 }
