@@ -65,6 +65,11 @@ test "a spreadsheet's export is read" {
   expect sheet.rows == [Row { line: 2, cells: ["1", "2,5"] }, Row { line: 4, cells: ["3", "4"] }]
 }
 
+test "an empty row is skipped, even if it's short or above the header" {
+  sheet = read("a.csv", each("a,b\n1,2\n  \n", ",\na,b\n1,2\n"))
+  expect sheet.columns == ["a", "b"] and sheet.rows.map(row => row.cells) == [["1", "2"]]
+}
+
 test "a short row, an open quote or a repeated column is refused" {
   expect read("a.csv", each("a,b\n1\n", "a,b\n1,\"2\n", "a, a\n1,2\n")) fails BadInput { .. }
 }
