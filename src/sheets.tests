@@ -28,3 +28,25 @@ test "every row that has a value is read, with each cell under its own column" (
   if has_last_ending { text.add(ending) }
   expect read("a.csv", text) == Sheet { name: "a.csv", columns: ["a", "b"], rows: expected }
 }
+
+table EmptyRow | written: Str {
+  nothing      | ""
+  spaces       | " \t"
+  narrow       | ","
+  full         | ", ,"
+  wide         | `,,"",,`
+}
+
+test "empty rows change only the line numbers" (
+  above: List<EmptyRow>,
+  between: List<EmptyRow>,
+  below: List<EmptyRow>,
+) {
+  [top, middle, bottom] = [above, between, below].map(rows => {
+    rows.map(row => "{row.written}\n").join("")
+  }) else panic("there are three")
+
+  row = Row { line: above.size + between.size + 2, cells: ["1", "2", "3"] }
+  expect read("a.csv", "{top}a,b,c\n{middle}1,2,3\n{bottom}")
+    == Sheet { name: "a.csv", columns: ["a", "b", "c"], rows: [row] }
+}
