@@ -12,16 +12,51 @@ pub fn read(name: Str, text: Str) -> Sheet {
   sheet
 }
 
+// The first row that isn't empty is the header.
 fn parse(name: Str, text: Str) -> Sheet {
-  var reader = csv.named_reader(text, ','), rows = List<Row>()
-  reader.rename_columns(column => column.trim())
-  while reader.next() {
-    // A spreadsheet saves its empty rows as lines of commas.
-    if reader.row.all(cell => cell.is_blank()) { continue }
+  // No cell is under the wrong column, or hidden by another column of the same name.
+  claim if succeeds {
+    every row in result.rows { row.cells.size == result.columns.size }
+  }
+
+  claim if succeeds { not has_repeated_name(result.columns) }
+
+  var reader = csv.reader(text, ','), rows = List<Row>()
+  if not next_row(edit reader) { return Sheet { name, columns: [], rows } }
+  columns = reader.row.map(column => copy column.trim())
+  if has_repeated_name(columns) {
+    fail csv.ParseError { line: reader.line, kind: :duplicate_column }
+  }
+
+  while next_row(edit reader) {
+    if reader.row.size != columns.size {
+      fail csv.ParseError { line: reader.line, kind: :wrong_cell_count }
+    }
+
     rows.push(Row { line: reader.line, cells: reader.row })
   }
 
-  Sheet { name, columns: reader.names, rows }
+  Sheet { name, columns, rows }
+}
+
+// Skips empty rows, which a spreadsheet saves as lines of commas. Returns false at the end.
+fn next_row(edit reader: csv.Reader) -> Bool {
+  while reader.next() {
+    if not reader.row.all(cell => cell.is_blank()) { return true }
+  }
+
+  false
+}
+
+fn has_repeated_name(columns: [Text]) -> Bool {
+  claim result == any at, column in columns { not column.is_empty() and columns[..at].has(column) }
+
+  var seen = Set<Text>()
+  for column in columns {
+    if not seen.add(column) and not column.is_empty() { return true }
+  }
+
+  false
 }
 
 // A spreadsheet may save empty columns. One that has values is refused, since it can't be paired.
@@ -70,7 +105,11 @@ test "an empty row is skipped, even if it's short or above the header" {
   expect sheet.columns == ["a", "b"] and sheet.rows.map(row => row.cells) == [["1", "2"]]
 }
 
-test "a short row, an open quote or a repeated column is refused" {
+test "a short or long row, an open quote or a repeated column is refused" {
+  expect read("a.csv", "a,b\n\n1,2,3\n") fails BadInput {
+    message: "a.csv: a row has a different number of cells than the header, on line 3",
+  }
+
   expect read("a.csv", each("a,b\n1\n", "a,b\n1,\"2\n", "a, a\n1,2\n")) fails BadInput { .. }
 }
 
