@@ -61,6 +61,16 @@ test "a common change of text has its own group" {
     == [`3: fee changes from "a" to "b"`, "2: fee has assorted changes of text"]
 }
 
+test "dates are grouped by how many days later or earlier they are" {
+  later = "2026-01-01>2026-01-02 2026-02-28>2026-03-01 2026-12-31>2027-01-01"
+  expect grouped("{later} 2026-01-02>2026-01-01 2026-01-01>2026-01-11 2026-01-01>") == [
+    "3: fee is later by 1 day",
+    "1: fee is earlier by 1 to 9 days",
+    "1: fee is later by 10 to 99 days",
+    "1: fee has assorted changes of text",
+  ]
+}
+
 test "any two numbers make one group, or none if they're equal" (
   was: amounts.Number,
   now: amounts.Number,
