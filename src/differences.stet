@@ -39,6 +39,10 @@ spec fn reports(difference: Difference, field: Text, was: Cell, now: Cell) -> Bo
     }
 }
 
+spec fn are_ordered(was: Cell, now: Cell) -> Bool {
+  (was.value, now.value) is (:number(_), :number(_)) | (:date(_), :date(_))
+}
+
 // The difference names just the systems that gave no result.
 spec fn reports_missing(difference: Difference, pair: Pair) -> Bool {
   difference.field is none
@@ -49,6 +53,11 @@ spec fn reports_missing(difference: Difference, pair: Pair) -> Bool {
 
 pub fn find(fields: [Text], pair: Pair) -> List<Difference> {
   claim result.is_empty() == is_agreed(fields, pair)
+
+  // Whatever has a direction keeps it, so a rise and a fall can't pass for one kind of change.
+  claim every each in result {
+    if each.change is :text { not are_ordered(each.before, each.after) }
+  }
 
   // Each field that differs is reported by itself, so that none can hide or offset another.
   claim if pair.before is some(was) and pair.after is some(now) {
