@@ -39,7 +39,7 @@ They're comma-separated UTF-8, with a header row. Write numbers as `-1200.50` an
 It exits with 0 if no mismatch remains, 1 if any does, 2 for bad input and 3 if output was lost. It writes no files.
 
 ## How it finds patterns
-Mismatches are grouped by field, direction and size. A size is a common exact amount, a common percentage of the old value, or else a band such as 10 to under 100. For each group, a search builds conditions from values, thresholds, and a date's month, weekday or day. It keeps a term only if it tells the cases apart better than chance would.
+Mismatches are grouped by field, direction and size. A size is a common exact amount, a common percentage of the old value, or else a band such as 10 to under 100. A date is earlier or later by a number of days. For each group, a search builds conditions from values, thresholds, and a date's month, weekday or day. It keeps a term only if it tells the cases apart better than chance would.
 
 The search can miss a pattern, and with few cases or a small group it may report a coincidence. The counts are exact either way.
 

@@ -24,7 +24,7 @@ pub fn is_same(this: Str, that: Str) -> Bool {
 }
 
 // Months and weekdays count from 0.
-data Day { month: Int, day: Int, weekday: Int }
+data Day { year: Int, month: Int, day: Int, weekday: Int }
 
 fn day_of(cell: Str) -> Day? {
   [some(year), some(month), some(day)] = cell.split('-').map(part => part.to_int()) else return none
@@ -32,7 +32,37 @@ fn day_of(cell: Str) -> Day? {
   // Zeller's congruence, in which a year begins in March and a week on Saturday.
   (y, m) = if month < 3 { (year - 1, month + 12) } else { (year, month) }
   from_saturday = day + 13 * (m + 1) / 5 + y + y / 4 - y / 100 + y / 400
-  Day { month: month - 1, day, weekday: (from_saturday + 5) % 7 }
+  Day { year, month: month - 1, day, weekday: (from_saturday + 5) % 7 }
+}
+
+// Counts from the start of the year 0.
+fn Day.count(self) -> Int {
+  lengths = [31, 28, 31, 30, 31, 30, 31, 31, 30, 31, 30, 31]
+  years = if @month < 2 { @year - 1 } else { @year }
+  365 * @year + years / 4 - years / 100 + years / 400 + lengths[..@month].sum() + @day
+}
+
+fn days_between(was: Str, now: Str) -> Int? {
+  (try day_of(now)).count() - (try day_of(was)).count()
+}
+
+// Writes a change of date as the report and the list do, as in "3 days later".
+pub fn shift(was: Str, now: Str) -> Text? {
+  days = try days_between(was, now)
+  "{days.abs().with_noun("day")} {if days > 0 { "later" } else { "earlier" }}"
+}
+
+fn is_shift(days: Int, words: Str) -> Bool {
+  size = 1000 * days.abs()
+  extent =
+    words.strip_prefix(if days > 0 { "is later by " } else { "is earlier by " }) else return false
+  match extent.words().list() {
+    ["1", "day"] => days.abs() == 1
+    [exact, "days"] => size == stated(exact)
+    [low, "to", high, "days"] =>
+      stated(low) <= size <= stated(high) and stated(high) == 10 * stated(low) - 1000
+    else => panic("unknown size: {words}")
+  }
 }
 
 fn place(names: Str, name: Str) -> Int {
@@ -100,6 +130,7 @@ pub fn signed(amount: Int) -> Text {
 
 // Takes the words that follow a result's name, such as "is higher by 2%".
 pub fn is_change(was: Str, now: Str, words: Str) -> Bool {
+  if days_between(was, now) is some(days) { return is_shift(days, words) }
   (some(before), some(after)) = (number(was), number(now))
     else return words == "has assorted changes of text"
       or words == "changes from \"{was}\" to \"{now}\""

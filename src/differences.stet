@@ -9,14 +9,19 @@ pub table Missing | text: Str {
   from_both       | "no result from either system"
 }
 
-// An amount is always the new value minus the old. `text` is any change that has no amount.
-pub type Change = amount(Amount) | text | no_result(Missing)
+// An amount or a count of days is always the new value minus the old. `text` is any other change.
+pub type Change = amount(Amount) | days(Int) | text | no_result(Missing)
 
 // A missing result is about the whole case, so it has no field, and its cells are blank.
 pub data Difference { field: Text?, before: Cell, after: Cell, change: Change }
 
 pub fn Difference.amount(self) -> Amount? {
   if @change is :amount(amount) { amount } else { none }
+}
+
+// Words a change of date, as in "3 days later".
+pub fn days_text(days: Int) -> Text {
+  "{days.abs().with_noun("day")} {if days > 0 { "later" } else { "earlier" }}"
 }
 
 // Both systems answered, and gave the same value in every field.
@@ -34,6 +39,8 @@ spec fn reports(difference: Difference, field: Text, was: Cell, now: Cell) -> Bo
     and was.value != now.value
     and if was.value is :number(a) and now.value is :number(b) {
       difference.change is :amount(amount) and amount == b - a
+    } else if was.value is :date(a) and now.value is :date(b) {
+      difference.change is :days(days) and days == b.day_number() - a.day_number()
     } else {
       difference.change is :text
     }
@@ -103,6 +110,8 @@ pub fn find(fields: [Text], pair: Pair) -> List<Difference> {
 fn change_between(before: Cell, after: Cell) -> Change {
   if before.value is :number(was) and after.value is :number(now) {
     :amount(now - was)
+  } else if before.value is :date(was) and after.value is :date(now) {
+    :days(now.day_number() - was.day_number())
   } else {
     :text
   }

@@ -43,10 +43,14 @@ pub fn classify(compared: Study) -> List<Mismatch> {
   found
 }
 
+spec fn rise_of(mismatch: Mismatch) -> Int {
+  if mismatch.difference.change is :days(days) { days } else { amount_of(mismatch) }
+}
+
 // None of them could offset another.
 pub spec fn point_one_way(mismatches: [Mismatch]) -> Bool {
   every this in mismatches {
-    every that in mismatches { not (amount_of(this) > 0 and amount_of(that) < 0) }
+    every that in mismatches { not (rise_of(this) > 0 and rise_of(that) < 0) }
   }
 }
 

@@ -34,6 +34,11 @@ fn mismatch_row(compared: Study, mismatch: Mismatch, status: Text, rank: Text) -
 }
 
 fn facts(case: Case, difference: Difference) -> List<Text> {
-  amount = difference.amount().map(amounts.plain) else ""
-  [case.pair.id, difference.field else "", difference.before.text, difference.after.text, amount]
+  change = match difference.change {
+    :amount(amount) => amounts.plain(amount)
+    :days(days) => differences.days_text(days)
+    :text | :no_result(_) => ""
+  }
+
+  [case.pair.id, difference.field else "", difference.before.text, difference.after.text, change]
 }

@@ -14,10 +14,10 @@ data Batch { kind: Kind, sites: Sites, fee: Shift, tax: Shift, is_lost: Bool, co
 type Batches = List<Batch> where 1 <= it.size <= 8
 
 fn Batch.case(self) -> Case {
-  after: List<Text> = ["{10 * @sites + @fee}", "{7 + @tax}.0", "paid"]
+  after: List<Text> = ["{10 * @sites + @fee}", "{7 + @tax}.0", "paid", ""]
   Case {
     inputs: [@kind.name, "{@sites}", "", ""],
-    before: ["{10 * @sites}", "7", "paid"],
+    before: ["{10 * @sites}", "7", "paid", ""],
     after: if @is_lost { none } else { after },
   }
 }

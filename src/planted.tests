@@ -1,6 +1,7 @@
 // Plants faults and approvals in random cases that have every kind of cell, and has recount.tests
 // check all that the program prints about them.
 import random
+import time
 import server/scenarios
 import ./analyst
 import ./main
@@ -29,6 +30,8 @@ table Effect   | group: Str {
   share_higher | "fee is higher by 2.5%"
   share_lower  | "fee is lower by 10%"
   scattered    | "tax is lower by 10 to under 100"
+  later        | "due is later by 1 day"
+  earlier      | "due is earlier by 100 to 999 days"
   status       | `status changes from "paid" to "due"`
   garbled      | "tax has assorted changes of text"
   old_lost     | "no result from the old system"
@@ -80,6 +83,7 @@ fn random_case(edit rng: random.Rng) -> Case {
     one_of(edit rng, "40,100.40,252.00,-80,12000"),
     one_of(edit rng, "0,7,7.50"),
     "paid",
+    date,
   ]
   Case { inputs, before: answer, after: answer }
 }
@@ -87,6 +91,10 @@ fn random_case(edit rng: random.Rng) -> Case {
 // Leaves a cell that another fault has made into text.
 fn change(edit cell: Text, to: fn(Int) -> Int) {
   if analyst.number(cell) is some(amount) { cell = analyst.plain(to(amount)) }
+}
+
+fn postpone(edit cell: Text, days: Int) {
+  cell = "{time.Date.parse(cell)?.plus_days(days) else panic("it's a date near 2024")}"
 }
 
 fn Effect.strike(self, edit case: Case, edit rng: random.Rng) {
@@ -100,6 +108,8 @@ fn Effect.strike(self, edit case: Case, edit rng: random.Rng) {
     :share_higher => change(edit after[0], fee => fee + fee.abs() / 40)
     :share_lower => change(edit after[0], fee => fee - fee.abs() / 10)
     :scattered => change(edit after[1], tax => tax - 10_000 - rng.below(90_000))
+    :later => postpone(edit after[3], 1)
+    :earlier => postpone(edit after[3], -100 - rng.below(900))
     :status => after[2] = "due"
     :garbled => after[1] = if rng.below(20) == 0 { "" } else { "E{rng.below(1000)}" }
     :old_lost | :new_lost | :both_lost => {}

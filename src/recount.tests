@@ -69,7 +69,8 @@ fn Recount.check_list(edit self, rows: [List<Text>]) {
   for each in @differences {
     row = rows.first_where(row => row[0] == "{each.id}" and row[1] == each.field)
       else panic("{each} isn't listed")
-    expect row[2..5] == [each.was, each.now, each.amount.map(analyst.plain) else ""]
+    change = each.amount.map(analyst.plain) else analyst.shift(each.was, each.now) else ""
+    expect row[2..5] == [each.was, each.now, change]
     if each.approval is not none {
       expect row[5..] == ["approved", "", ""]
       continue
@@ -266,7 +267,8 @@ fn Recount.check_unexplained(edit self) {
   rows = @mismatches.filter(each => each.rank == 0).map(mismatch => {
     each = mismatch.difference
     if each.field.is_empty() { return "{each.id} {@trial.cases[each.id].lack()}" }
-    "{each.id} {each.field} {shown(each.was)} {shown(each.now)} {each.amount.map(signed) else "text"}"
+    change = each.amount.map(signed) else analyst.shift(each.was, each.now) else "text"
+    "{each.id} {each.field} {shown(each.was)} {shown(each.now)} {change}"
   })
 
   @expect_table("UNEXPLAINED", "case field old new difference", rows)

@@ -221,6 +221,7 @@ fn difference_row(case: Case, difference: Difference) -> List<Text> {
   id = quoting.if_needed(case.pair.id)
   change = match difference.change {
     :amount(amount) => amounts.signed(amount)
+    :days(days) => differences.days_text(days)
     :text => "text"
     :no_result(missing) => return [id, "", "", "", missing.text]
   }

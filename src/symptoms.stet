@@ -13,6 +13,7 @@ pub type Extent =
 
 pub type Symptom =
   | amount(field: Text, direction: Direction, extent: Extent)
+  | days(field: Text, direction: Direction, fewest: Int, most: Int)
   | text(field: Text, before: Text, after: Text)
   | other_text(field: Text)
   | no_result(Missing)
@@ -25,6 +26,12 @@ pub spec fn Symptom.fits(self, difference: Difference) -> Bool {
         and difference.change is :amount(amount)
         and (direction == :higher) == (amount > 0)
         and extent.fits(difference, if amount > 0 { amount } else { -amount })
+    }
+    :days(field, direction, fewest, most) => {
+      difference.field == field
+        and difference.change is :days(days)
+        and (direction == :higher) == (days > 0)
+        and fewest <= max(days, -days) <= most
     }
     :text(field, before, after) => {
       difference.field == field
@@ -54,6 +61,10 @@ pub fn broad(difference: Difference) -> Symptom {
 
   match difference.change {
     :amount(amount) => of_amount(difference, amount, :band(band_start(amount.abs())))
+    :days(days) => {
+      (fewest, most) = day_band(days.abs())
+      of_days(difference, days, fewest, most)
+    }
     :text => :other_text(field_of(difference))
     :no_result(missing) => :no_result(missing)
   }
@@ -69,6 +80,7 @@ pub fn narrow(difference: Difference) -> List<Symptom> {
       rate = per_thousand(difference, amount.abs()) else return [exact]
       [exact, of_amount(difference, amount, :per_thousand(rate))]
     }
+    :days(days) => [of_days(difference, days, days.abs(), days.abs())]
     :text => [:text(field_of(difference), difference.before.text, difference.after.text)]
     :no_result(_) => []
   }
@@ -76,6 +88,10 @@ pub fn narrow(difference: Difference) -> List<Symptom> {
 
 fn of_amount(difference: Difference, amount: Amount, extent: Extent) -> Symptom {
   :amount(field_of(difference), if amount > 0 { :higher } else { :lower }, extent)
+}
+
+fn of_days(difference: Difference, days: Int, fewest: Int, most: Int) -> Symptom {
+  :days(field_of(difference), if days > 0 { :higher } else { :lower }, fewest, most)
 }
 
 fn field_of(difference: Difference) -> Text {
@@ -89,6 +105,13 @@ fn band_start(size: Amount) -> Amount {
   low
 }
 
+// Returns the range that holds `days`, such as 1 to 9 or 10 to 99.
+fn day_band(days: Int) -> (Int, Int) {
+  var fewest = min(days, 1), most = 9
+  while most < days { (fewest, most) = (most + 1, most * 10 + 9) }
+  (fewest, most)
+}
+
 fn per_thousand(difference: Difference, size: Amount) -> i128? {
   :number(was) = difference.before.value else return none
   base = was.abs()
@@ -99,7 +122,7 @@ fn per_thousand(difference: Difference, size: Amount) -> i128? {
 
 pub fn Symptom.field(self) -> Text? {
   match self {
-    :amount(field, _, _) | :text(field, _, _) | :other_text(field) => field
+    :amount(field, _, _) | :days(field, _, _, _) | :text(field, _, _) | :other_text(field) => field
     :no_result(_) => none
   }
 }
@@ -107,6 +130,11 @@ pub fn Symptom.field(self) -> Text? {
 pub fn Symptom.describe(self) -> Text {
   match self {
     :amount(field, direction, extent) => "{field} is {direction.name} by {extent.describe()}"
+    :days(field, direction, fewest, most) => {
+      from = if fewest == most { "" } else { "{fewest.with_commas()} to " }
+      way = if direction == :higher { "later" } else { "earlier" }
+      "{field} is {way} by {from}{most.with_noun("day")}"
+    }
     :text(field, before, after) => "{field} changes from {quoted(before)} to {quoted(after)}"
     :other_text(field) => "{field} has assorted changes of text"
     :no_result(missing) => missing.text

@@ -4,7 +4,7 @@ import server/scenarios { write_file }
 import ./analyst
 
 pub const inputs: List<Text> = ["kind", "sites", "area", "filed"]
-pub const fields: List<Text> = ["fee", "tax", "status"]
+pub const fields: List<Text> = ["fee", "tax", "status", "due"]
 
 pub data Case { inputs: List<Text>, before: List<Text>?, after: List<Text>? }
 pub data Approval { field: Text, amount: Int, case: Int?, reason: Text }
