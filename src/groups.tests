@@ -28,6 +28,11 @@ test "errors in proportion to the old value are one group" {
     == ["5: fee is higher by 2.5%"]
 }
 
+test "a percentage of small fees is one group, though each was rounded to the cent" {
+  expect grouped("9>9.18 8>8.16 7>7.14 6>6.12 5.25>5.36 2.40>2.45 1.20>1.22")
+    == ["7: fee is higher by 2%"]
+}
+
 test "an amount is preferred to a percentage that fits no more mismatches" {
   expect grouped("100>102 100>102 100>102") == ["3: fee is higher by 2"]
 }
