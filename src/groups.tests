@@ -33,6 +33,35 @@ test "a percentage of small fees is one group, though each was rounded to the ce
     == ["7: fee is higher by 2%"]
 }
 
+type Rate = Int where 10 <= it <= 500  // per thousand
+type Cents = Int where 100 <= it <= 100_000
+type Fees = List<Cents> where it.size <= 12
+
+table Rounding | extra: Int {
+  down         | 0
+  nearest      | 500
+  up           | 999
+}
+
+test "one percentage is one group, whatever the fees and however they're rounded" (
+  rate: Rate,
+  fees: Fees,
+  rounding: Rounding,
+  is_lower: Bool,
+) {
+  // The large fees leave no doubt about the rate.
+  var all_fees: List<Int> = List.filled_by(13, at => 200_000 + 1000 * at), changes = ""
+  for fee in fees { all_fees.push(fee) }
+  for fee in all_fees {
+    error = (fee * rate + rounding.extra) / 1000
+    now = if is_lower { fee - error } else { fee + error }
+    changes.add("{amounts.plain(fee * amounts.cent)}>{amounts.plain(now * amounts.cent)} ")
+  }
+
+  found = gather(mismatches_of(changes)).map(group => group.symptom)
+  expect found == [:amount("fee", if is_lower { :lower } else { :higher }, :per_thousand(rate))]
+}
+
 test "an amount is preferred to a percentage that fits no more mismatches" {
   expect grouped("100>102 100>102 100>102") == ["3: fee is higher by 2"]
 }
