@@ -23,7 +23,7 @@
 - Empty rows, and empty columns with no name, are skipped.
 - Approvals with the same field, amount and reason share a line of the report. Each one that excused nothing is also listed as unused, which doesn't change the exit code. If two rows approve the same thing, the later reason is shown.
 - If an approval for one case and one for every case both fit, the case is counted beside its own.
-- An exact amount, a percentage, a number of days or a change of text gets its own group if at least 3 mismatches have it, and at least 1 in 20 of those in its field. A percentage is in steps of 0.1, and has to fit to within 0.01.
+- An exact amount, a percentage, a number of days or a change of text gets its own group if at least 3 mismatches have it, and at least 1 in 20 of those in its field. A percentage is in steps of 0.1, and has to fit to within 0.01. A difference in whole cents joins a common percentage that would round to it, even if another is nearer.
 - A pattern belongs to one group, so a fault that causes errors of several sizes can appear as several patterns with the same condition.
 - A condition where at least 95% of the cases have a mismatch in the field is preferred to a broader one.
 - Where two patterns of a group overlap, the one that was found first gets the mismatch. Patterns that explain equally many are ranked by their total amount.

@@ -79,32 +79,39 @@ pub fn gather(mismatches: [Mismatch]) -> List<Group> {
   unsorted.sorted_by(group => -group.mismatches.size)
 }
 
-type Census { by_field: Map<Text?, Int> = Map(), by_symptom: Map<Symptom, Int> = Map() }
+// Each field's common symptoms, with how many mismatches have them.
+type Census { common: Map<Text?, Map<Symptom, Int>> }
 
 fn Census.of(compared: Study) -> Census {
-  var census = Census {}
+  var in_field = Map<Text?, Int>(), common = Map<Text?, Map<Symptom, Int>>()
   for case in compared.cases {
     for difference in case.mismatches {
-      census.by_field.increment(difference.field)
-      for symptom in symptoms.narrow(difference) { census.by_symptom.increment(symptom) }
+      in_field.increment(difference.field)
+      edit counts = common.get_or_insert(difference.field, Map())
+      for symptom in symptoms.narrow(difference) { counts.increment(symptom) }
     }
   }
 
-  census
+  for field, total in in_field {
+    needed = max(min_group_size, total.ceil_div(rarest_share))
+    common[field].retain((_, count) => count >= needed)
+  }
+
+  Census { common }
 }
 
+// Returns the commonest symptom that fits, or else the broad one.
 fn Census.symptom_for(self, difference: Difference) -> Symptom {
   claim result.fits(difference)
 
-  in_field = @by_field.get(difference.field) else panic("every mismatch was counted")
-  var best = symptoms.broad(difference)
-  var needed = max(min_group_size, in_field.ceil_div(rarest_share))
-  for symptom in symptoms.narrow(difference) {
-    count = @by_symptom.get(symptom) else panic("every symptom was counted")
-    if count >= needed { (best, needed) = (symptom, count + 1) }
+  counts = @common.get(difference.field) else panic("every mismatch was counted")
+  var fitting = symptoms.narrow(difference)
+  for symptom, _ in counts {
+    if symptom.is_rate_behind(difference) { fitting.push(symptom) }
   }
 
-  best
+  fitting.retain(symptom => counts.has(symptom))
+  fitting.min_by(symptom => -counts[symptom]) else symptoms.broad(difference)
 }
 
 // There's no net figure, on purpose. Both totals are positive.

@@ -62,6 +62,16 @@ test "one percentage is one group, whatever the fees and however they're rounded
   expect found == [:amount("fee", if is_lower { :lower } else { :higher }, :per_thousand(rate))]
 }
 
+test "a common percentage doesn't take in what only fits it for being under a cent" {
+  expect grouped("100>102 200>204 300>306 0.05>0.055")
+    == ["3: fee is higher by 2%", "1: fee is higher by under 0.01"]
+}
+
+test "a huge percentage is tried on a huge value without overflow" {
+  tiny = "0.000000000000000001>1 0.000000000000000002>2 0.000000000000000003>3"
+  expect grouped("{tiny} 900000000000>900000000001").size == 2
+}
+
 test "an amount is preferred to a percentage that fits no more mismatches" {
   expect grouped("100>102 100>102 100>102") == ["3: fee is higher by 2"]
 }

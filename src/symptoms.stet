@@ -86,6 +86,21 @@ pub fn narrow(difference: Difference) -> List<Symptom> {
   }
 }
 
+// Says whether this is a percentage that gives the difference when it's rounded up or down to a
+// cent. For a small old value, that needn't be the nearest percentage, which `narrow` returns.
+pub fn Symptom.is_rate_behind(self, difference: Difference) -> Bool {
+  claim if result { @fits(difference) }
+
+  :amount(field, direction, :per_thousand(rate)) = self else return false
+  :amount(amount) = difference.change else return false
+  :number(was) = difference.before.value else return false
+  difference.field == field
+    and (direction == :higher) == (amount > 0)
+    and amount % cent == 0
+    and was.abs().checked_mul(rate) is some(share)
+    and (amount.abs() * 1000 - share).abs() < cent * 1000
+}
+
 fn of_amount(difference: Difference, amount: Amount, extent: Extent) -> Symptom {
   :amount(field_of(difference), if amount > 0 { :higher } else { :lower }, extent)
 }
