@@ -64,6 +64,17 @@ test "it finds that pattern among random errors of the same size, and leaves tho
   ]
 }
 
+test "it finds that pattern beside a larger fault that's too patchy to state" {
+  found = discovered(filing => {
+    25 * Int(filing.is_february_renewal() or (filing.region == "north" and filing.luck < 40))
+  })
+
+  expect found == [
+    `fee is higher by 25 when kind is "renewal" and filed is in February and sites is 2`,
+    "some unexplained",
+  ]
+}
+
 test "it makes no pattern of random errors" {
   percent = each(5, 30, 60, 85)
   expect discovered(filing => Int(filing.luck < percent)) == ["some unexplained"]
