@@ -146,3 +146,31 @@ test "a pattern with no terms keeps to the least share too" {
   expect discovered(filing => Int(filing.luck >= 2), limits: Limits { min_share: 100 })
     == ["some unexplained"]
 }
+
+table Exact        | wording: Str {
+  february_renewal | `kind is "renewal" and filed is in February and sites is 2`
+  new_in_june      | `kind is "new" and filed is in June`
+  weekend_transfer | `kind is "transfer" and filed is on Saturday to Sunday and sites is 4`
+  one_turnover     | "turnover is 77000"
+}
+
+fn Exact.strikes(self, filing: Filing) -> Bool {
+  match self {
+    :february_renewal => filing.is_february_renewal()
+    :new_in_june => filing.kind == "new" and filing.filed.month == 6
+    :weekend_transfer =>
+      filing.kind == "transfer" and filing.filed.weekday() >= 6 and filing.sites == 4
+    :one_turnover => filing.turnover == 77_000
+  }
+}
+
+test "an exact fault is found wherever a patchy one lies, and however patchy it is" {
+  set_time_limit(120s)
+  (exact, place, percent) = (each(Exact.all), each(0..3), each(20, 40))
+  found = discovered(filing => {
+    places = [filing.region == "north", filing.region != "east", filing.sites == 1]
+    Int(exact.strikes(filing) or (places[place] and filing.luck < percent))
+  })
+
+  expect found == ["fee is higher by 1 when {exact.wording}", "some unexplained"]
+}
