@@ -26,6 +26,7 @@
 - An exact amount, a percentage, a number of days or a change of text gets its own group if at least 3 mismatches have it, and at least 1 in 20 of those in its field. A percentage is in steps of 0.1, and has to fit to within 0.01. A difference in whole cents joins a common percentage that would round to it, even if another is nearer.
 - A pattern belongs to one group, so a fault that causes errors of several sizes can appear as several patterns with the same condition.
 - A condition where at least 95% of the cases have a mismatch in the field is preferred to a broader one.
+- Mismatches that cluster under a condition that falls short of `--min-share` are unexplained, unless another pattern describes them.
 - Where two patterns of a group overlap, the one that was found first gets the mismatch. Patterns that explain equally many are ranked by their total amount.
 - A threshold is a value from one of the mismatched cases, so the real boundary may lie a little beyond it. A cell that's blank or text meets no threshold, but does meet "is not".
 - If no case agrees, a similar case is one that differs only as approved, and is labeled so.

@@ -20,17 +20,19 @@ const beam_width = 12
 // other, so that two faults come out as two patterns, and not as the little that they share.
 const sharp_percent = 95
 
-// Takes the best condition for a group, and searches again for the mismatches that it leaves.
+// Takes the best condition for a group, and searches again for the mismatches that it leaves. A
+// condition that's too patchy to state is set aside all the same, or it would hide smaller faults.
 pub fn propose(compared: Study, mismatches: [Mismatch], limits: Limits) -> List<Proposal> {
   all_features = features.of(compared)
   var proposals = List<Proposal>()
   for group in groups.gather(mismatches) {
     var search = Search.of(compared, all_features, group, limits)
     while search.best() is some(found) {
+      search.set_aside(found)
+      if not found.tally.mismatches_reach(limits.min_share) { continue }
       terms = found.cuts.map(cut => all_features[cut.feature].term(cut.relation, cut.code))
       condition = Condition { terms: terms.sorted_by(term => term.input) }
       proposals.push(Proposal { symptom: group.symptom, condition })
-      search.set_aside(found)
     }
   }
 
@@ -102,13 +104,15 @@ fn Search.best(self) -> Candidate? {
     finalists.append(parallel.map(beam, candidate => @tidied(candidate)))
   }
 
-  finalists.retain(candidate => @is_worth_stating(candidate))
-  finalists.min_by(candidate => (not candidate.is_sharp(), -candidate.score))
+  finalists.retain(candidate => @is_beyond_chance(candidate))
+  finalists.min_by(candidate => {
+    is_patchy = not candidate.tally.mismatches_reach(@limits.min_share)
+    (is_patchy, not candidate.is_sharp(), -candidate.score)
+  })
 }
 
-fn Search.is_worth_stating(self, candidate: Candidate) -> Bool {
+fn Search.is_beyond_chance(self, candidate: Candidate) -> Bool {
   tally = candidate.tally
-  if not tally.mismatches_reach(@limits.min_share) { return false }
   if candidate.cuts.is_empty() {
     return candidate.is_sharp() and tally.targets * 2 > tally.cases()
   }

@@ -164,13 +164,17 @@ fn Exact.strikes(self, filing: Filing) -> Bool {
   }
 }
 
+fn is_patchy(filing: Filing, place: Size, percent: Int) -> Bool {
+  places = [filing.region == "north", filing.region != "east", filing.sites == 1]
+  places[place] and filing.luck < percent
+}
+
+// With far fewer cases, chance could explain the smallest of these faults.
 test "an exact fault is found wherever a patchy one lies, and however patchy it is" {
   set_time_limit(120s)
   (exact, place, percent) = (each(Exact.all), each(0..3), each(20, 40))
-  found = discovered(filing => {
-    places = [filing.region == "north", filing.region != "east", filing.sites == 1]
-    Int(exact.strikes(filing) or (places[place] and filing.luck < percent))
-  })
+  found =
+    discovered(filing => Int(exact.strikes(filing) or is_patchy(filing, place, percent)), 6000)
 
   expect found == ["fee is higher by 1 when {exact.wording}", "some unexplained"]
 }
