@@ -178,3 +178,28 @@ test "an exact fault is found wherever a patchy one lies, and however patchy it 
 
   expect found == ["fee is higher by 1 when {exact.wording}", "some unexplained"]
 }
+
+// Makes 8 cases of every combination of the inputs, as a test plan would. Each input has as many
+// values as `sizes` says. Returns how many mismatches the search leaves unexplained.
+fn unexplained_in_plan(sizes: [Int], is_wrong: fn([Int]) -> Bool) -> Int {
+  var plan: List<List<Int>> = List.filled(8, List<Int>())
+  for size in sizes {
+    plan = plan.flat_map(row => List.filled_by(size, value => row + [value]))
+  }
+
+  var cases = "id,{List.filled_by(sizes.size, at => "input{at}").join(",")}\n"
+  var before = "id,fee\n", after = "id,fee\n"
+  for id, row in plan {
+    cases.add("{id},{row.map(value => "v{value}").join(",")}\n")
+    before.add("{id},100\n")
+    after.add("{id},{100 + Int(is_wrong(row))}\n")
+  }
+
+  compared = study_of(cases, before, after)
+  mismatches = groups.classify(compared)
+  findings.assign(compared, mismatches, propose(compared, mismatches, Limits {})).unexplained.size
+}
+
+test "it finds a fault in two inputs, though neither says anything by itself" {
+  expect unexplained_in_plan([2, 2, 2, 2], row => row[2] != row[3]) == 0
+}
