@@ -203,3 +203,24 @@ fn unexplained_in_plan(sizes: [Int], is_wrong: fn([Int]) -> Bool) -> Int {
 test "it finds a fault in two inputs, though neither says anything by itself" {
   expect unexplained_in_plan([2, 2, 2, 2], row => row[2] != row[3]) == 0
 }
+
+type ValueCount = Int where 2 <= it <= 3
+
+// `wrong` says which pairs of their values the fault strikes.
+test "any fault in two inputs of a test plan is explained in full" (
+  sizes: [ValueCount; 4],
+  first: u8,
+  second: u8,
+  wrong: [Bool; 9],
+) {
+  unexplained = unexplained_in_plan([sizes[0], sizes[1], sizes[2], sizes[3]], row => {
+    wrong[3 * row[first % 4] + row[second % 4]]
+  })
+
+  expect unexplained == 0
+}
+
+test "a fault in whether two inputs match is explained, whichever inputs they are" {
+  (size, first, second, is_same) = (each(2, 3), each(0..4), each(0..4), each(false, true))
+  expect unexplained_in_plan([size; 4], row => (row[first] == row[second]) == is_same) == 0
+}
