@@ -8,7 +8,7 @@ import ./study { Study }
 type Legend = values(List<Value>) | marks(Scale, List<i128>)
 
 pub type Feature {
-  input: Size,
+  pub readonly input: Size,
   legend: Legend,
   pub readonly codes: List<Size>,  // by case, with `code_count()` for one that's off the scale
 }

@@ -99,7 +99,7 @@ fn Search.best(self) -> Candidate? {
   everything = @candidate([], @whole)
   var beam: List<Candidate> = [everything], finalists: List<Candidate> = [everything]
   for _ in 0..@limits.max_terms {
-    beam = most_promising(parallel.map(beam, parent => @extensions(parent)).join([]))
+    beam = @most_promising(parallel.map(beam, parent => @extensions(parent)).join([]))
     if beam.is_empty() { break }
     finalists.append(parallel.map(beam, candidate => @tidied(candidate)))
   }
@@ -121,13 +121,16 @@ fn Search.is_beyond_chance(self, candidate: Candidate) -> Bool {
 }
 
 // Keeps the best candidates, and as many of the best sharp ones. Two that have the same tally are
-// nearly always one set of cases in different words, so only the better is kept.
-fn most_promising(take candidates: List<Candidate>) -> List<Candidate> {
+// nearly always one set of cases in different words, so only the better is kept. But in a test plan
+// that tries every combination, first cuts on different inputs tie, and any may be the one to
+// extend.
+fn Search.most_promising(self, take candidates: List<Candidate>) -> List<Candidate> {
   candidates.sort_by(candidate => -candidate.score)
-  var kept = List<Candidate>(), seen = Set<Tally>()
+  var kept = List<Candidate>(), seen = Set<(Tally, Size?)>()
   for candidate in take candidates {
     room = if candidate.is_sharp() { 2 * beam_width } else { beam_width }
-    if kept.size < room and seen.add(candidate.tally) { kept.push(candidate) }
+    sole_input: Size? = if candidate.cuts is [cut] { @features[cut.feature].input } else { none }
+    if kept.size < room and seen.add((candidate.tally, sole_input)) { kept.push(candidate) }
   }
 
   kept
@@ -176,7 +179,8 @@ fn Search.histogram(self, feature: Feature, cases: [Size]) -> List<Tally> {
   by_code
 }
 
-// Returns the code whose cut gains the most, and the tally of the cases that pass it.
+// Returns the code whose cut gains the most, and the tally of the cases that pass it. Even one that
+// gains nothing may be worth trying, since a fault may show only in two inputs together.
 fn Search.best_code(self, by_code: [Tally], relation: Relation) -> (Size, Tally)? {
   var total = Tally {}
   for tally in by_code { total = total.plus(tally) }
@@ -206,7 +210,7 @@ fn Search.best_code(self, by_code: [Tally], relation: Relation) -> (Size, Tally)
     if passing == last_weighed { continue }
     last_weighed = passing
     gained = gain(passing, @whole)
-    if gained > best_gain { (best, best_gain) = ((code, passing), gained) }
+    if best is none or gained > best_gain { (best, best_gain) = ((code, passing), gained) }
   }
 
   best
