@@ -37,6 +37,10 @@ fn discovered(
     after.add("{id},{100 + fault(filing)}\n")
   }
 
+  patterns_in(cases, before, after, limits)
+}
+
+fn patterns_in(cases: Str, before: Str, after: Str, limits: Limits = Limits {}) -> List<Text> {
   compared = study_of(cases, before, after)
   mismatches = groups.classify(compared)
   found = findings.assign(compared, mismatches, propose(compared, mismatches, limits))
@@ -223,4 +227,29 @@ test "any fault in two inputs of a test plan is explained in full" (
 test "a fault in whether two inputs match is explained, whichever inputs they are" {
   (size, first, second, is_same) = (each(2, 3), each(0..4), each(0..4), each(false, true))
   expect unexplained_in_plan([size; 4], row => (row[first] == row[second]) == is_same) == 0
+}
+
+test "an exact fault in a rare value is found beside a patchy one in a common value" {
+  (seed, percent) = (each(1..4), each(30, 40))
+  regions: List<Text> = ["north", "south", "east", "west"]
+  var rng = random.new(seed), cases = "id,region\n", before = "id,fee\n", after = "id,fee\n"
+  for id in 0..3000 {
+    region: Text = if id < 20 { "isle" } else { regions[rng.below(4)] }
+    is_wrong = region == "isle" or (region == "north" and rng.below(100) < percent)
+    cases.add("{id},{region}\n")
+    before.add("{id},100\n")
+    after.add("{id},{100 + Int(is_wrong)}\n")
+  }
+
+  expect patterns_in(cases, before, after)
+    == [`fee is higher by 1 when region is "isle"`, "some unexplained"]
+}
+
+test "an exact fault is found at the top of a patchy one's range" {
+  (mark, percent) = (each(90_000, 95_000), each(15, 30))
+  found = discovered(filing => {
+    Int(filing.turnover >= mark or (filing.turnover >= 30_000 and filing.luck < percent))
+  })
+
+  expect found == ["fee is higher by 1 when turnover is at least {mark}", "some unexplained"]
 }
