@@ -27,9 +27,9 @@ pub fn propose(compared: Study, mismatches: [Mismatch], limits: Limits) -> List<
   var proposals = List<Proposal>()
   for group in groups.gather(mismatches) {
     var search = Search.of(compared, all_features, group, limits)
-    while search.best() is some(found) {
+    while search.next() is some(found) {
       search.set_aside(found)
-      if not found.tally.mismatches_reach(limits.min_share) { continue }
+      if search.is_patchy(found) { continue }
       terms = found.cuts.map(cut => all_features[cut.feature].term(cut.relation, cut.code))
       condition = Condition { terms: terms.sorted_by(term => term.input) }
       proposals.push(Proposal { symptom: group.symptom, condition })
@@ -94,6 +94,20 @@ fn Search.passes(self, case: Size, cuts: [Cut]) -> Bool {
 
 fn Search.covered(self, cuts: [Cut]) -> List<Size> { @open.filter(case => @passes(case, cuts)) }
 
+// A patchy condition may take in an exact fault, which stands out among that condition's own cases.
+fn Search.next(self) -> Candidate? {
+  found = try @best()
+  if not @is_patchy(found) { return found }
+  inside = Search { ..self, open: @covered(found.cuts), whole: found.tally }
+  cuts = inside.best()?.cuts else return found
+  inner = @candidate(cuts, tally_of(@roles, @covered(cuts)))
+  if @is_beyond_chance(inner) and not @is_patchy(inner) { inner } else { found }
+}
+
+fn Search.is_patchy(self, candidate: Candidate) -> Bool {
+  not candidate.tally.mismatches_reach(@limits.min_share)
+}
+
 fn Search.best(self) -> Candidate? {
   if @whole.targets < @limits.min_cases { return none }
   everything = @candidate([], @whole)
@@ -105,10 +119,7 @@ fn Search.best(self) -> Candidate? {
   }
 
   finalists.retain(candidate => @is_beyond_chance(candidate))
-  finalists.min_by(candidate => {
-    is_patchy = not candidate.tally.mismatches_reach(@limits.min_share)
-    (is_patchy, not candidate.is_sharp(), -candidate.score)
-  })
+  finalists.min_by(candidate => (@is_patchy(candidate), not candidate.is_sharp(), -candidate.score))
 }
 
 fn Search.is_beyond_chance(self, candidate: Candidate) -> Bool {
