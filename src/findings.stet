@@ -65,7 +65,11 @@ pub fn assign(compared: Study, mismatches: [Mismatch], proposals: [Proposal]) ->
 
   // A mismatch is only unexplained if no proposal describes it.
   claim every each in result.unexplained {
-    every proposal in proposals { not proposal.describes(compared, each) }
+    every proposal in proposals {
+      if each.symptom == proposal.symptom and compared.cases.get(each.case) is some(case) {
+        not proposal.condition.covers(case.pair.inputs)
+      }
+    }
   }
 
   claim every at in 1..result.patterns.size {
