@@ -5,6 +5,9 @@
 - **Can a change of text or of a date be approved?** Not here, since the spec gives each approval an amount. Nor can a missing result.
 - **Does a case agree if all its differences are approved?** Here it's counted apart, as neither agreeing nor disagreeing.
 - **What is one mismatch?** Here it's one result field of one case, so a case may have several, in different patterns. A case that lacks a result has just one.
+- **Are `1,200.00` and `£5` amounts?** Here they're text, since a comma can also be a decimal mark. A change to or from one is a mismatch, but it has no size or direction, can't be approved and isn't in the totals. The alternative is an option that names the files' number format. The same goes for dates such as `27/02/2026`, or with a time, in which no month is found.
+- **Is `007` the same as `7`?** Here it is, as is `1.10` the same as `1.1`, so a system that drops the leading zeros from a code is said to agree. The alternative is an option that compares a column as text.
+- **Should `--ignore` drop a result that has the same name as an input?** Here it drops both, and the report doesn't name what was left out. The alternative is separate options for inputs and results.
 
 ## Rules that must always hold
 1. A case is only said to agree if both systems answered it, and gave the same value in every compared field.
@@ -15,11 +18,12 @@
 6. A similar case that's shown as agreeing really did agree.
 
 ## Other rules
-- Spaces around a cell are ignored. Ids and text are otherwise compared exactly, including their case.
+- Spaces and tabs around a cell are ignored, but a no-break space isn't. Ids and text are otherwise compared exactly, including their case.
 - Numbers are compared by value, with no tolerance, so `007` equals `7.0` and a blank isn't 0.
 - A number with an exponent, a separator, a currency sign, over 12 whole digits or over 18 places is text. It's compared as written, and has no amount.
 - A case that either system or both didn't answer is a mismatch, and such cases get patterns too.
 - These are refused: a repeated or blank id, a result for an unknown case, a result field that only one system has, a column with values but no name, a run with no cases or no result fields, an `--ignore` that names no column, and an unknown column among the approvals.
+- If `--approved` or `--key` is given twice, only the last counts.
 - Empty rows, and empty columns with no name, are skipped.
 - Approvals with the same field, amount and reason share a line of the report. Each one that excused nothing is also listed as unused, which doesn't change the exit code. If two rows approve the same thing, the later reason is shown.
 - If an approval for one case and one for every case both fit, the case is counted beside its own.

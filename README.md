@@ -36,14 +36,14 @@ They're comma-separated UTF-8, with a header row. Write numbers as `-1200.50` an
 | `--samples N` | the sample cases for each pattern (3) |
 | `--list` | prints every difference as CSV, with its pattern's number, in place of the report |
 
-It exits with 0 if no mismatch remains, 1 if any does, 2 for bad input and 3 if output was lost. It writes no files.
+It exits with 0 if no mismatch remains, 1 if any does, 2 for bad input and 3 if output was lost, or 141 if its reader went away, as with `| head`. It writes no files.
 
 ## How it finds patterns
 Mismatches are grouped by field, direction and size. A size is a common exact amount, a common percentage of the old value, or else a band such as 10 to under 100. A date is earlier or later by a number of days. For each group, a search builds conditions from values, thresholds, and a date's month, weekday or day. It keeps a term only if it tells the cases apart better than chance would.
 
-The search can miss a pattern, and with few cases or a small group it may report a coincidence. The counts are exact either way.
+The search can miss a pattern, such as a small one among many random errors of the same size, and with few cases or a small group it may report a coincidence. The counts are exact either way.
 
-On four cores, 200,000 cases with 5 inputs took about 4 seconds and 500 MB. With 28 inputs and 33 patterns, 30,000 cases took about 10 seconds.
+On four cores, 200,000 cases with 5 inputs took about 4 seconds and 500 MB. With 28 inputs and 33 patterns, 30,000 cases took about 10 seconds. The time grows with the cases times the patterns: 40,000 cases with 500 patterns took about 25 seconds.
 
 ## What's proved
 The proofs start from the files' rows and columns, once the CSV has been split, and stop at the figures that are about to be printed.
@@ -52,10 +52,10 @@ The proofs start from the files' rows and columns, once the CSV has been split, 
 - A case agrees just when both systems answered it with equal values in every compared field. Each field that differs is a difference of its own, and none is made up. A missing result names the right system.
 - If the approvals are accepted, they're just those that the rows state, and one applies to every case only if its row names none.
 - A difference is set aside just when an approval names its field and exact amount, for that case or for all. A missing result is never excused.
-- Each mismatch is in just one group, whose field, direction and size are true of it. No group or pattern mixes directions. Totals add up higher and lower amounts separately, and a field's totals take all of its mismatches and no others.
-- The summary's counts of cases and mismatches are exact, and add up. So is the count of cases beside each approval, and every approval has its row. An approval is listed as unused just when no difference was credited to it.
+- Each mismatch is in just one group, whose field, direction and size are true of it. No group or pattern mixes higher numbers with lower, or later dates with earlier. Text has no direction or amount, even if it looks like `1,200` or `£5`. Totals add up higher and lower amounts separately, and a field's totals take all of its mismatches and no others.
+- The summary's counts of cases and mismatches are exact, and add up. So is the count of cases on each line of approvals, and every approval is on a line. An approval is listed as unused just when no difference was credited to it.
 - A pattern's counts of agreeing, disagreeing and approved cases are exact for its condition.
-- Each mismatch is in just one pattern or is unexplained. A pattern takes only mismatches of its own group that meet its condition, and none ranks above one that explains more.
+- Each mismatch is in just one pattern or is unexplained, and it's unexplained only if none of the conditions found for its group describes it. A pattern takes only mismatches of its own group that meet its condition, and none ranks above one that explains more.
 - A pattern has as many samples as were asked for, or as it has mismatches if that's fewer, and each is one of its mismatches.
 - If any case agreed, every sample has a similar case that really agreed. Otherwise it has one that differs only as approved, if there is one. A row of samples is labeled "agrees" just when its case did.
 
@@ -63,8 +63,9 @@ The proofs start from the files' rows and columns, once the CSV has been split, 
 - Splitting the CSV, and reading a cell as a number, a date or text. The proofs take a cell's value from the program's own reader.
 - Which approval files are refused, and which reason goes with each approval.
 - Which cases meet a term, since the proofs use the program's own test for that. Every wording of a term is tried against an independent reading of its words.
-- That each step is handed the right input, that the proved figures are printed in the right places and words, and the exit code. Generated runs have every line of the report and every row of the list recounted by a plain model. They include dates, blanks, decimals, percentages, changes of text, approvals for one case and results that either system lacks. A script recounts the patterns in 100,000 cases.
-- That the search finds planted faults, keeps to the options' limits and leaves random errors unexplained.
+- That each step is handed the right input, that the proved figures are printed in the right places and words, and the exit code. Generated runs have every line of the report and every row of the list recounted by a plain model. They include dates, blanks, decimals, percentages, changes of text and of dates, approvals for one case and results that either system lacks. A script recounts the patterns in 100,000 cases.
+- That a value with quotes or unseen characters can be read back from the report just as it was written.
+- That the search finds planted faults, even beside patchy ones or in a plan that tries every combination, keeps to the options' limits and leaves random errors unexplained.
 - Which size a mismatch is grouped under, how ties are ranked, that no sample is repeated, and which agreeing case is the most similar.
 
 ## What's checked as it runs
