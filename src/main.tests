@@ -191,6 +191,36 @@ test "--ignore leaves out only the columns that it names" with scenarios {
   })
 }
 
+// `fee` is both an input and a result, and only the old system has a `stamp`.
+fn with_two_fees(scene: fn()) {
+  with_files(
+    "id,fee,note\nA,1,x\nB,2,y\n",
+    "id,fee,levy,stamp\nA,10,1,t1\nB,10,1,t2\n",
+    "id,fee,levy\nA,99,1\nB,10,1\n",
+    scene,
+  )
+}
+
+test "the report names each result that --ignore drops, once and in the order given"
+    with scenarios {
+  with_two_fees(() => {
+    expected = """
+      Cases compared                2
+        agreeing                    2
+        differing only as approved  0
+        disagreeing                 0
+      Mismatches                    0
+        in 0 patterns               0
+        unexplained                 0
+
+      Results not compared: stamp, fee
+
+      """
+    expect run_command("cases old new --ignore stamp --ignore note --ignore fee --ignore stamp")
+      == CommandResult { stdout: expected }
+  })
+}
+
 test "a reader that goes away ends the tool with 141" with scenarios {
   with_one_case(() => {
     process = start_command("cases old new")
