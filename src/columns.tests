@@ -1,0 +1,52 @@
+// Whatever columns the files have, and whatever is left out, no result goes missing in silence.
+import csv
+import server/scenarios { run_command, write_file }
+import ./main
+
+type Name = id | fee | tax | stamp | note
+
+// Any name may be an input, a result, both or neither. Both systems also give a `total`.
+data Layout { inputs: List<Name>, old_results: List<Name>, new_results: List<Name> }
+
+fn columns_of(names: [Name]) -> List<Text> {
+  Set.of(names.filter(each => each != :id).map(each => copy each.name)).keys()
+}
+
+fn write_case(file: Str, columns: [Text], value: Str) {
+  write_file(
+    file,
+    "id{columns.map(name => ",{name}").join("")}\na{",{value}".repeat(columns.size)}",
+  )
+}
+
+fn named_in(report: Str) -> List<Text> {
+  names = report.lines().filter_map(line => line.strip_prefix("Results not compared: "))
+  names.flat_map(line => line.split_text(", ").map(name => copy name))
+}
+
+// Every result differs, so one was compared just if it has a mismatch.
+test "every result is either compared or named in the report as not compared" (
+  layout: Layout,
+  dropped: List<Name>,
+) with scenarios {
+  inputs = columns_of(layout.inputs)
+  ignored = dropped.filter(name => {
+    name == :id or (layout.inputs + layout.old_results + layout.new_results).has(name)
+  })
+
+  // A result that only one system has is refused unless it's ignored.
+  shared = (layout.old_results + layout.new_results).filter(name => not ignored.has(name))
+  before = columns_of(layout.old_results + shared) + ["total"]
+  after = columns_of(layout.new_results + shared) + ["total"]
+  results = Set.of(before + after).keys()
+  command = "cases old new{ignored.map(each => " --ignore {each.name}").join("")}"
+  scenarios.run(main.main, autostart: false, () => {
+    write_case("cases", inputs, "0")
+    write_case("old", before, "1")
+    write_case("new", after, "2")
+    compared = csv.rows(run_command("{command} --list").stdout, ',')[1..].map(row => row[1])
+    named = named_in(run_command(command).stdout)
+    expect (compared + named).sorted() == results.sorted()
+    expect named == columns_of(ignored).filter(name => results.has(name))
+  })
+}
