@@ -7,7 +7,6 @@
 - **What is one mismatch?** Here it's one result field of one case, so a case may have several, in different patterns. A case that lacks a result has just one.
 - **Are `1,200.00` and `£5` amounts?** Here they're text, since a comma can also be a decimal mark. A change to or from one is a mismatch, but it has no size or direction, can't be approved and isn't in the totals. The alternative is an option that names the files' number format. The same goes for dates such as `27/02/2026`, or with a time, in which no month is found.
 - **Is `007` the same as `7`?** Here it is, as is `1.10` the same as `1.1`, so a system that drops the leading zeros from a code is said to agree. The alternative is an option that compares a column as text.
-- **Should `--ignore` drop a result that has the same name as an input?** Here it drops both, and the report doesn't name what was left out. The alternative is separate options for inputs and results.
 
 ## Rules that must always hold
 1. A case is only said to agree if both systems answered it, and gave the same value in every compared field.
@@ -16,6 +15,7 @@
 4. Each remaining mismatch is assigned to one pattern, which describes it, or is listed as unexplained.
 5. Opposite errors never cancel out: not within a case, a group, a pattern or a total.
 6. A similar case that's shown as agreeing really did agree.
+7. Every result column is either compared or named in the report as not compared.
 
 ## Other rules
 - Spaces and tabs around a cell are ignored, but a no-break space isn't. Ids and text are otherwise compared exactly, including their case.
@@ -34,5 +34,5 @@
 - Where two patterns of a group overlap, the one that was found first gets the mismatch. Patterns that explain equally many are ranked by their total amount.
 - A threshold is a value from one of the mismatched cases, so the real boundary may lie a little beyond it. A cell that's blank or text meets no threshold, but does meet "is not".
 - If no case agrees, a similar case is one that differs only as approved, and is labeled so.
-- The report writes a quote or a backslash in quoted text as `\"` or `\\`, and a character that can't be seen by its code, as in `\u{a0}`. A table quotes a value only if it could be misread.
+- The report writes a quote or a backslash in quoted text as `\"` or `\\`, and a character that can't be seen by its code, as in `\u{a0}`. A table, or the line of results that weren't compared, quotes a value only if it could be misread.
 - `--list` begins with a byte-order mark, and puts a `'` before any cell that a spreadsheet would run as a formula.

@@ -29,7 +29,7 @@ They're comma-separated UTF-8, with a header row. Write numbers as `-1200.50` an
 | Option | What it does |
 |-|-|
 | `--key COLUMN` | names the id column, if it isn't the first in CASES |
-| `--ignore COLUMN` | leaves out an input or a result, such as a timestamp. It can be repeated |
+| `--ignore COLUMN` | leaves out the input and the result of this name, such as a timestamp. The report names each result that it drops, below the summary. It can be repeated |
 | `--max-terms N` | the most terms in a condition (3). A range takes two |
 | `--min-cases N` | the fewest mismatches that make a pattern (3) |
 | `--min-share N` | the least percentage of a pattern's cases that disagree (50) |

@@ -5,7 +5,13 @@ import ./sheets { BadInput, Row, Sheet }
 // A system's answer has a cell for each compared field, and is none if the system gave no row.
 pub data Pair { id: Text, inputs: List<Cell>, before: List<Cell>?, after: List<Cell>? }
 
-pub data Pairing { inputs: List<Text>, fields: List<Text>, pairs: List<Pair> }
+// `fields` has the results that are compared, and `uncompared` has the rest.
+pub data Pairing {
+  inputs: List<Text>,
+  fields: List<Text>,
+  uncompared: List<Text>,
+  pairs: List<Pair>,
+}
 
 // The cells are what the row has under these columns, in this order.
 spec fn are_read_from(cells: [Cell], sheet: Sheet, row: Row, columns: [Text]) -> Bool {
@@ -106,6 +112,18 @@ pub fn pair(cases: Sheet, before: Sheet, after: Sheet, key: Text?, ignored: [Tex
 
   claim if succeeds { result.fields.all_distinct(field => field) }
 
+  // Each result that either system gives is compared or else named, and nothing else is named.
+  claim if succeeds {
+    every column: Text {
+      result.uncompared.has(column)
+        == ((before.columns.has(column) or after.columns.has(column))
+          and column != ids
+          and not result.fields.has(column))
+    }
+  }
+
+  claim if succeeds { result.uncompared.all_distinct(column => column) }
+
   id_column = key else cases.columns.first() else fail cases.error("the file is empty")
   check_ignored(cases, before, after, ignored)
   inputs = wanted_columns(cases, id_column, ignored)
@@ -120,7 +138,7 @@ pub fn pair(cases: Sheet, before: Sheet, after: Sheet, key: Text?, ignored: [Tex
     Pair { id, inputs: cells, before: old_answers.get(id), after: new_answers.get(id) }
   })
 
-  Pairing { inputs, fields, pairs }
+  Pairing { inputs, fields, uncompared: ignored_results(before, after, id_column, ignored), pairs }
 }
 
 fn check_ignored(cases: Sheet, before: Sheet, after: Sheet, ignored: [Text]) {
@@ -150,6 +168,15 @@ fn result_fields(before: Sheet, after: Sheet, id_column: Str, ignored: [Text]) -
 
   old_fields = wanted_columns(before, id_column, ignored)
   Set.of(old_fields + wanted_columns(after, id_column, ignored)).keys()
+}
+
+// Returns them once each, in the order of `ignored`.
+fn ignored_results(before: Sheet, after: Sheet, id_column: Str, ignored: [Text]) -> List<Text> {
+  results = ignored.filter(column => {
+    column != id_column and (before.columns.has(column) or after.columns.has(column))
+  })
+
+  Set.of(results).keys()
 }
 
 type CellsById = Map<Text, List<Cell>>

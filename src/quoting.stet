@@ -18,6 +18,11 @@ pub fn if_needed(text: Str) -> Text {
   if is_plain and text.get(0) is not some('"' | '(') { text } else { quoted(text) }
 }
 
+// For a list that's parted by commas.
+pub fn in_list(text: Str) -> Text {
+  if text.contains(", ") { quoted(text) } else { if_needed(text) }
+}
+
 fn is_seen(char: Char) -> Bool {
   unicode.is_printable(char) and not unicode.is_default_ignorable(char)
 }
@@ -26,3 +31,6 @@ expect quoted(`5" \ é`) == `"5\" \\ é"`
 expect if_needed(`5" (é)`) == `5" (é)`
 expect if_needed("(blank)") == `"(blank)"`
 expect if_needed("5\u{a0}") == `"5\u{a0}"`
+expect in_list("net fee") == "net fee"
+expect in_list("fee, net") == `"fee, net"`
+expect in_list("fee\n") == `"fee\u{a}"`

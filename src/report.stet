@@ -24,6 +24,7 @@ pub fn text(
 
   sections = [
     summary_section(summary.of(compared, found), found.patterns.size),
+    uncompared_section(compared.uncompared),
     approvals_section(compared, approved),
     unused_approvals_section(compared, approved),
     totals_section(compared, mismatches),
@@ -61,6 +62,11 @@ fn summary_section(counted: Summary, pattern_count: Size) -> Text {
   ]
 
   unicode.format_table(rows, [:left, :right])
+}
+
+fn uncompared_section(results: [Text]) -> Text {
+  if results.is_empty() { return "" }
+  "Results not compared: {results.map(quoting.in_list).join(", ")}\n"
 }
 
 fn approvals_section(compared: Study, approved: Approvals) -> Text {

@@ -12,6 +12,7 @@ pub data Case { pair: Pair, approved: List<Difference>, mismatches: List<Differe
 pub type Study {
   pub readonly inputs: List<Text>,
   pub readonly fields: List<Text>,
+  pub readonly uncompared: List<Text>,
   pub readonly cases: List<Case>,
 }
   claim every case in @cases {
@@ -22,13 +23,14 @@ pub type Study {
 pub fn compare(take pairing: Pairing, approvals: Approvals) -> Study {
   proved require pairing.fields.all_distinct(field => field)
   claim result.inputs == (old pairing).inputs and result.fields == (old pairing).fields
+  claim result.uncompared == (old pairing).uncompared
   claim result.cases
     == (old pairing).pairs.map(pair => compare_case(result.fields, pair, approvals))
 
-  Pairing { inputs, fields, pairs } = take pairing
+  Pairing { inputs, fields, uncompared, pairs } = take pairing
   var cases = List<Case>()
   for pair in take pairs { cases.push(compare_case(fields, pair, approvals)) }
-  Study { inputs, fields, cases }
+  Study { inputs, fields, uncompared, cases }
 }
 
 fn compare_case(fields: [Text], take pair: Pair, approvals: Approvals) -> Case {
