@@ -54,6 +54,31 @@ test "approved differences are set aside, and an approval that excused nothing s
   })
 }
 
+test "every --approved file counts, each with its own header" with scenarios {
+  cases = "id,type\nA,new\nB,new\nC,renewal\n"
+  with_files(cases, "id,fee\nA,10\nB,10\nC,10\n", "id,fee\nA,15\nB,17\nC,10\n", () => {
+    write_file("a.csv", "field,amount,reason\nfee,5,New rate\n")
+    write_file("b.csv", "reason,case,amount,field\nWaiver ended,B,7,fee\n")
+    expected = """
+      Cases compared                3
+        agreeing                    1
+        differing only as approved  2
+        disagreeing                 0
+      Mismatches                    0
+        in 0 patterns               0
+        unexplained                 0
+
+      APPROVED DIFFERENCES
+        field  amount  cases  reason
+        fee        +5      1  New rate
+        fee        +7      1  Waiver ended
+
+      """
+    expect run_command("cases old new --approved a.csv --approved b.csv")
+      == CommandResult { stdout: expected }
+  })
+}
+
 test "an approval that excused nothing shows, even beside a like one that was used" with scenarios {
   with_files("id\na\nb", "id,fee\na,5\nb,5", "id,fee\na,7\nb,5", () => {
     write_file("ok", "field,amount,case,reason\nfee,2,a,Rate\nfee,2,b,Rate\nfee,2,typo,Rate")
