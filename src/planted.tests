@@ -50,6 +50,8 @@ type Reason = rate | rounding
 
 type Faults = List<Fault> where it.size <= 4
 type SignOffs = List<SignOff> where it.size <= 5
+type FileSizes = List<FileSize> where it.size <= 3
+type FileSize = Int where 0 <= it <= 2
 type Few = Int where 1 <= it <= 4
 
 table CaseCount | size: Int {
@@ -165,6 +167,7 @@ test "all that's printed about planted faults matches the model" (
   count: CaseCount,
   faults: Faults,
   sign_offs: SignOffs,
+  file_sizes: FileSizes,
   max_terms: Few,
   min_cases: Few,
   share: Share,
@@ -173,6 +176,7 @@ test "all that's printed about planted faults matches the model" (
   set_time_limit(120s)
   run = Trial {
     ..planted(seed, count.size, faults, sign_offs),
+    file_sizes: file_sizes.map(size => Size(size)),
     max_terms,
     min_cases,
     min_share: share.percent,

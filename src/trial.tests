@@ -12,6 +12,7 @@ pub data Approval { field: Text, amount: Int, case: Int?, reason: Text }
 pub data Trial {
   cases: List<Case>,
   approvals: List<Approval>,
+  file_sizes: List<Size> = [],  // how many approvals each file but the last may have
   max_terms: Int = 3,
   min_cases: Int = 3,
   min_share: Int = 50,
@@ -43,21 +44,32 @@ pub fn Trial.write_files(self) {
     if case.after is some(cells) { after.add("{cells.reversed().join(", ")}, {id}\n") }
   }
 
-  var approved = "reason,case,amount,field\n"
-  for each in @approvals {
-    case = each.case.map(id => "{id}") else ""
-    approved.add("{each.reason},{case},{analyst.plain(each.amount)},{each.field}\n")
-  }
-
   write_file("cases", cases)
   write_file("old", before)
   write_file("new", after)
-  write_file("ok", approved)
+  var unwritten = @approvals
+  for at, size in @file_sizes + [@approvals.size] {
+    rest = unwritten.split_off(min(size, unwritten.size))
+    write_file("ok{at}", approvals_file(unwritten, at))
+    unwritten = rest
+  }
+}
+
+// Each file begins with another of the columns, `first`.
+fn approvals_file(approvals: [Approval], first: Size) -> Text {
+  var rows: List<List<Text>> = [["reason", "case", "amount", "field"]]
+  for each in approvals {
+    case = each.case.map(id => "{id}") else ""
+    rows.push([each.reason, case, analyst.plain(each.amount), each.field])
+  }
+
+  rows.map(row => (row[first % 4..] + row[..first % 4]).join(",") + "\n").join("")
 }
 
 pub fn Trial.arguments(self) -> Text {
   limits = "--max-terms {@max_terms} --min-cases {@min_cases} --min-share {@min_share}"
-  "cases old new --approved ok {limits} --samples {@samples}"
+  approved = List.filled_by(@file_sizes.size + 1, at => "--approved ok{at}").join(" ")
+  "cases old new {approved} {limits} --samples {@samples}"
 }
 
 // Of two rows that approve the same thing, the later one counts.
