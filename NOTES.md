@@ -23,9 +23,9 @@
 - A number with an exponent, a separator, a currency sign, over 12 whole digits or over 18 places is text. It's compared as written, and has no amount.
 - A case that either system or both didn't answer is a mismatch, and such cases get patterns too.
 - These are refused: a repeated or blank id, a result for an unknown case, a result field that only one system has, a column with values but no name, a run with no cases or no result fields, an `--ignore` that names no column, and an unknown column among the approvals.
-- If `--approved` or `--key` is given twice, only the last counts.
+- If `--key` is given twice, only the last counts.
 - Empty rows, and empty columns with no name, are skipped.
-- Approvals with the same field, amount and reason share a line of the report. Each one that excused nothing is also listed as unused, which doesn't change the exit code. If two rows approve the same thing, the later reason is shown.
+- Approvals with the same field, amount and reason share a line of the report. Each one that excused nothing is also listed as unused, which doesn't change the exit code. If two rows approve the same thing, even in different files, the later reason is shown.
 - If an approval for one case and one for every case both fit, the case is counted beside its own.
 - An exact amount, a percentage, a number of days or a change of text gets its own group if at least 3 mismatches have it, and at least 1 in 20 of those in its field. A percentage is in steps of 0.1, and has to fit to within 0.01. A difference in whole cents joins a common percentage that would round to it, even if another is nearer.
 - A pattern belongs to one group, so a fault that causes errors of several sizes can appear as several patterns with the same condition.

@@ -23,7 +23,7 @@ They're comma-separated UTF-8, with a header row. Write numbers as `-1200.50` an
 |-|-|
 | CASES | the case's id, and its input fields |
 | OLD, NEW | the same id column, and the result fields, in any order |
-| `--approved` | `field` and a signed `amount`, and optionally `case` and `reason`. With no case, a row applies to every case |
+| `--approved` | `field` and a signed `amount`, and optionally `case` and `reason`. With no case, a row applies to every case. Give it once for each file, and their rows count as one list |
 
 ## Options
 | Option | What it does |

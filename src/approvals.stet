@@ -17,20 +17,31 @@ spec fn states(sheet: Sheet, row: Row, scope: Scope) -> Bool {
     and scope.case != ""
 }
 
-pub fn read(sheet: Sheet) -> Approvals {
+// Reads the files as if their rows were in one.
+pub fn read(files: [Sheet]) -> Approvals {
   // No approval is made up, widened or lost.
   claim if succeeds {
     every scope, _ in result.reasons {
-      any row in sheet.rows { states(sheet, row, scope) }
+      any sheet in files {
+        any row in sheet.rows { states(sheet, row, scope) }
+      }
     }
   }
 
   claim if succeeds {
-    every row in sheet.rows {
-      any scope, _ in result.reasons { states(sheet, row, scope) }
+    every sheet in files {
+      every row in sheet.rows {
+        any scope, _ in result.reasons { states(sheet, row, scope) }
+      }
     }
   }
 
+  var approvals = Approvals {}
+  for sheet in files { approvals.add_rows(sheet) }
+  approvals
+}
+
+fn Approvals.add_rows(edit self, sheet: Sheet) {
   // If a misspelled "case" were skipped, its approvals would apply to every case.
   if sheet.columns.first_where(column => not known_columns.has(column)) is some(unknown) {
     fail sheet.error("column \"{unknown}\" isn't one of {known_columns.join(", ")}")
@@ -40,17 +51,14 @@ pub fn read(sheet: Sheet) -> Approvals {
   amount_at = sheet.position("amount")
   case_at = sheet.find_column("case")
   reason_at = sheet.find_column("reason")
-  var approvals = Approvals {}
   for row in sheet.rows {
     field = row.cells[field_at].trim()
     if field.is_empty() { fail sheet.error_at(row, "the approval names no field") }
     amount = amounts.read(row.cells[amount_at].trim())
       else fail sheet.error_at(row, "the amount must be a number, such as +5 or -0.01")
     scope = Scope { field, amount, case: optional_cell(row, case_at) }
-    approvals.reasons[scope] = optional_cell(row, reason_at) else ""
+    @reasons[scope] = optional_cell(row, reason_at) else ""
   }
-
-  approvals
 }
 
 fn optional_cell(row: Row, position: Size?) -> Text? {

@@ -9,7 +9,7 @@ pub fn amount(text: Str) -> Amount { amounts.read(text) else panic("{text} isn't
 
 pub fn study_of(cases: Str, before: Str, after: Str, approved: Str = "field,amount") -> Study {
   paired = pairing.pair(sheet(cases), sheet(before), sheet(after), none, [])
-  study.compare(paired, approvals.read(sheet(approved)))
+  study.compare(paired, approvals.read([sheet(approved)]))
 }
 
 fn sheet(text: Str) -> sheets.Sheet { sheets.read("a test's file", text) }

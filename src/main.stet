@@ -16,17 +16,18 @@ import ./study
 
 // Compares two systems' answers to the same cases, and finds patterns in where they disagree.
 data Options {
-  cases: cli.File,  // a CSV file with each case's id and input fields
+  cases: cli.File,   // a CSV file with each case's id and input fields
   before: cli.File,  // the old system's results, with an id and result fields
-  after: cli.File,  // the new system's results
-  approved: cli.File?,  // approved differences, with the columns field, amount, case and reason
-  key: Text?,  // the column of case ids, if it isn't the first in CASES
-  ignore: List<Text>,  // leave out this input or result column
-  max_terms: search.Count = 3,  // the most terms in a pattern's condition
-  min_cases: search.Count = 3,  // the fewest mismatches that make a pattern
+  after: cli.File,   // the new system's results
+  // approved differences, with the columns field, amount, case and reason
+  approved: List<cli.File>,
+  key: Text?,                      // the column of case ids, if it isn't the first in CASES
+  ignore: List<Text>,              // leave out this input or result column
+  max_terms: search.Count = 3,     // the most terms in a pattern's condition
+  min_cases: search.Count = 3,     // the fewest mismatches that make a pattern
   min_share: search.Percent = 50,  // the least percentage of a pattern's cases that disagree
-  samples: Size = 3,  // how many sample cases to show for each pattern
-  list: Bool,  // print every difference as CSV, in place of the report
+  samples: Size = 3,               // how many sample cases to show for each pattern
+  list: Bool,                      // print every difference as CSV, in place of the report
 }
 
 Options is cli.Cli {
@@ -56,7 +57,7 @@ fn read_pairing(options: Options) -> pairing.Pairing {
 }
 
 fn read_approvals(options: Options) -> Approvals {
-  if options.approved is some(file) { approvals.read(read_sheet(file)) } else { Approvals {} }
+  approvals.read(options.approved.map(file => read_sheet(file)))
 }
 
 fn report_error(exit_code: u8, message: Str) -> u8 {

@@ -204,8 +204,11 @@ test "approvals that can't be read stop the run, even if the systems agree" with
   with_one_case(() => {
     expect run_command("cases old new --approved ok") == refused("ok: no such file or folder")
     write_file("ok", "field,amount\nfee,any")
-    expect run_command("cases old new --approved ok")
-      == refused("ok: line 2: the amount must be a number, such as +5 or -0.01")
+    write_file("good", "field,amount\nfee,1")
+    for files in ["ok", "ok --approved good", "good --approved ok"] {
+      expect run_command("cases old new --approved {files}")
+        == refused("ok: line 2: the amount must be a number, such as +5 or -0.01")
+    }
   })
 }
 

@@ -213,7 +213,8 @@ test "each kind of approval is recounted, alone and beside another" with scenari
     SignOff { aim: each(Aim.all), nth: 0, reason: :rate },
     SignOff { aim: each(Aim.every_case, :its_case), nth: 0, reason: each(Reason.all) },
   ]
-  run = planted(1, 40, faults, sign_offs[..each(1, 2)])
+  var run = planted(1, 40, faults, sign_offs[..each(1, 2)])
+  if each(false, true) { run.file_sizes = [1] }
   scenarios.run(main.main, autostart: false, () => { expect recount.check(run).size >= 2 })
 }
 
