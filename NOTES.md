@@ -1,12 +1,7 @@
 # Notes
 
 ## Open questions about the spec
-- **Is an approved amount exact, or an allowance?** Here it's exact, and signed as new minus old. With +5 approved, differences of +4, +12 and -5 all remain, at their full size. Two approvals never add up.
-- **Can a change of text or of a date be approved?** Not here, since the spec gives each approval an amount. Nor can a missing result.
-- **Does a case agree if all its differences are approved?** Here it's counted apart, as neither agreeing nor disagreeing.
-- **What is one mismatch?** Here it's one result field of one case, so a case may have several, in different patterns. A case that lacks a result has just one.
-- **Are `1,200.00` and `£5` amounts?** Here they're text, since a comma can also be a decimal mark. A change to or from one is a mismatch, but it has no size or direction, can't be approved and isn't in the totals. The alternative is an option that names the files' number format. The same goes for dates such as `27/02/2026`, or with a time, in which no month is found.
-- **Is `007` the same as `7`?** Here it is, as is `1.10` the same as `1.1`, so a system that drops the leading zeros from a code is said to agree. The alternative is an option that compares a column as text.
+None.
 
 ## Rules that must always hold
 1. A case is only said to agree if both systems answered it, and gave the same value in every compared field.
@@ -16,14 +11,25 @@
 5. Opposite errors never cancel out: not within a case, a group, a pattern or a total.
 6. A similar case that's shown as agreeing really did agree.
 7. Every result column is either compared or named in the report as not compared.
+8. Two cells of a `--text` column agree only if they're written the same.
+9. Rewriting numbers or dates in a form that the options name changes no count, group, condition or total.
 
 ## Other rules
+- An approved amount is exact, and signed as new minus old. With +5 approved, differences of +4, +12 and -5 all remain, at their full size. Two approvals never add up.
+- A change of text or of a date can't be approved, and nor can a missing result.
+- A case whose differences are all approved is counted apart, as neither agreeing nor disagreeing.
+- A mismatch is one result field of one case, so a case may have several, in different patterns. A case that lacks a result has just one.
 - Spaces and tabs around a cell are ignored, but a no-break space isn't. Ids and text are otherwise compared exactly, including their case.
-- Numbers are compared by value, with no tolerance, so `007` equals `7.0` and a blank isn't 0.
-- A number with an exponent, a separator, a currency sign, over 12 whole digits or over 18 places is text. It's compared as written, and has no amount.
+- Numbers are compared by value, with no tolerance, so `007` equals `7.0` outside a `--text` column, and a blank isn't 0.
+- A number with an exponent, over 12 whole digits, over 18 places, or a separator or a currency sign that no option names is text. It's compared as written, and has no amount.
+- With `--thousands`, the first group of digits has one to three and doesn't begin with 0, so `1,20`, `1234,567` and `0,200` are text.
+- With `--currency`, the sign comes once, directly before the number, with a plus or a minus on at most one side of it.
+- With `--dates`, the day and the month have one or two digits, and the year has four. A date that doesn't exist is text.
 - A case that either system or both didn't answer is a mismatch, and such cases get patterns too.
-- These are refused: a repeated or blank id, a result for an unknown case, a result field that only one system has, a column with values but no name, a run with no cases or no result fields, an `--ignore` that names no column, and an unknown column among the approvals.
-- If `--key` is given twice, only the last counts.
+- These are refused: a repeated or blank id, a result for an unknown case, a result field that only one system has, a column with values but no name, a run with no cases or no result fields, and an unknown column among the approvals.
+- So are an `--ignore` or a `--text` that names no column of CASES, OLD or NEW, an `--ignore-input` that names none of CASES, a `--dates` other than `dmy` or `mdy`, and a `--currency` that's empty or has a digit, a space of any kind, a comma, a point, a plus or a minus.
+- The id is neither an input nor a result, so `--ignore`, `--ignore-input` and `--text` do nothing to it.
+- If `--key`, `--currency` or `--dates` is given twice, only the last counts.
 - Empty rows, and empty columns with no name, are skipped.
 - Approvals with the same field, amount and reason share a line of the report. Each one that excused nothing is also listed as unused, which doesn't change the exit code. If two rows approve the same thing, even in different files, the later reason is shown.
 - If an approval for one case and one for every case both fit, the case is counted beside its own.
