@@ -28,6 +28,7 @@ fn named_in(report: Str) -> List<Text> {
 test "every result is either compared or named in the report as not compared" (
   layout: Layout,
   dropped: List<Name>,
+  dropped_inputs: List<Name>,
 ) with scenarios {
   inputs = columns_of(layout.inputs)
   ignored = dropped.filter(name => {
@@ -39,7 +40,12 @@ test "every result is either compared or named in the report as not compared" (
   before = columns_of(layout.old_results + shared) + ["total"]
   after = columns_of(layout.new_results + shared) + ["total"]
   results = Set.of(before + after).keys()
-  command = "cases old new{ignored.map(each => " --ignore {each.name}").join("")}"
+  var command = "cases old new"
+  for each in ignored { command.add(" --ignore {each.name}") }
+  for each in dropped_inputs {
+    if each == :id or layout.inputs.has(each) { command.add(" --ignore-input {each.name}") }
+  }
+
   scenarios.run(main.main, autostart: false, () => {
     write_case("cases", inputs, "0")
     write_case("old", before, "1")

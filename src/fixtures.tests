@@ -8,7 +8,7 @@ import ./study { Study }
 pub fn amount(text: Str) -> Amount { amounts.read(text) else panic("{text} isn't a number") }
 
 pub fn study_of(cases: Str, before: Str, after: Str, approved: Str = "field,amount") -> Study {
-  paired = pairing.pair(sheet(cases), sheet(before), sheet(after), none, [])
+  paired = pairing.pair(sheet(cases), sheet(before), sheet(after), pairing.Choices {})
   study.compare(paired, approvals.read([sheet(approved)]))
 }
 

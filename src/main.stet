@@ -23,6 +23,7 @@ data Options {
   approved: List<cli.File>,
   key: Text?,                      // the column of case ids, if it isn't the first in CASES
   ignore: List<Text>,              // leave out this input or result column
+  ignore_input: List<Text>,        // leave out this input, but not a result of the same name
   max_terms: search.Count = 3,     // the most terms in a pattern's condition
   min_cases: search.Count = 3,     // the fewest mismatches that make a pattern
   min_share: search.Percent = 50,  // the least percentage of a pattern's cases that disagree
@@ -37,6 +38,7 @@ Options is cli.Cli {
   approved as "--approved FILE"
   key as "--key COLUMN"
   ignore as "--ignore COLUMN"
+  ignore_input as "--ignore-input COLUMN"
 }
 
 const no_mismatches: u8 = 0
@@ -53,7 +55,13 @@ fn read_pairing(options: Options) -> pairing.Pairing {
   cases = read_sheet(options.cases)
   before = read_sheet(options.before)
   after = read_sheet(options.after)
-  pairing.pair(cases, before, after, options.key, options.ignore)
+  chosen = pairing.Choices {
+    key: options.key,
+    ignored: options.ignore,
+    ignored_inputs: options.ignore_input,
+  }
+
+  pairing.pair(cases, before, after, chosen)
 }
 
 fn read_approvals(options: Options) -> Approvals {

@@ -249,6 +249,51 @@ test "the report names each result that --ignore drops, once and in the order gi
   })
 }
 
+test "--ignore-input leaves the result of the same name to be compared" with scenarios {
+  with_two_fees(() => {
+    expected = """
+      Cases compared                2
+        agreeing                    1
+        differing only as approved  0
+        disagreeing                 1
+      Mismatches                    1
+        in 0 patterns               0
+        unexplained                 1
+
+      Results not compared: stamp
+
+      TOTALS OF THE MISMATCHES
+        field  new is higher  new is lower
+        fee              +89             0
+
+      GROUPS
+        difference                        mismatches  total
+        fee is higher by 10 to under 100           1    +89
+
+      UNEXPLAINED
+        case  field  old  new  difference
+        A     fee     10   99  +89
+
+      """
+    expect run_command("cases old new --ignore-input fee --ignore stamp")
+      == CommandResult { exit_code: 1, stdout: expected }
+  })
+}
+
+test "an input that --ignore-input drops is in no condition" with scenarios {
+  with_changed_status("x", () => {
+    expect run_command("cases old new").stdout.contains("when kind is")
+    expect not run_command("cases old new --ignore-input kind").stdout.contains("kind")
+  })
+}
+
+test "--ignore-input is refused for a column that's only a result" with scenarios {
+  with_two_fees(() => {
+    expect run_command("cases old new --ignore-input levy --ignore-input fee --ignore stamp")
+      == refused(`--ignore-input: cases has no column "levy"`)
+  })
+}
+
 test "a reader that goes away ends the tool with 141" with scenarios {
   with_one_case(() => {
     process = start_command("cases old new")

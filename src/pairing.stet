@@ -13,6 +13,9 @@ pub data Pairing {
   pairs: List<Pair>,
 }
 
+// What the user says of the columns. `key` has the ids, and defaults to the first of the cases.
+pub data Choices { key: Text? = none, ignored: List<Text> = [], ignored_inputs: List<Text> = [] }
+
 // The cells are what the row has under these columns, in this order.
 spec fn are_read_from(cells: [Cell], sheet: Sheet, row: Row, columns: [Text]) -> Bool {
   cells.size == columns.size
@@ -58,7 +61,14 @@ spec fn answers_cases(system: Sheet, cases: Sheet, id_column: Str) -> Bool {
   }
 }
 
-// The files are refused just when this is false.
+// Each column that the user chose is in a file where it could apply.
+spec fn Choices.name_columns(self, cases: Sheet, before: Sheet, after: Sheet) -> Bool {
+  (every column in @ignored_inputs { cases.columns.has(column) }) and every column in @ignored {
+    cases.columns.has(column) or before.columns.has(column) or after.columns.has(column)
+  }
+}
+
+// Given sound choices, the files are refused just when this is false.
 spec fn can_pair(
   cases: Sheet,
   before: Sheet,
@@ -74,15 +84,13 @@ spec fn can_pair(
     and (every column in before.columns + after.columns {
       is_wanted(before, column, id_column, ignored) == is_wanted(after, column, id_column, ignored)
     })
-    and every column in ignored {
-      cases.columns.has(column) or before.columns.has(column) or after.columns.has(column)
-    }
 }
 
-// `key` names the column of ids. It defaults to the first column of the cases.
-pub fn pair(cases: Sheet, before: Sheet, after: Sheet, key: Text?, ignored: [Text]) -> Pairing {
-  spec ids = key else cases.columns.first() else ""
-  claim succeeds == can_pair(cases, before, after, ids, ignored)
+pub fn pair(cases: Sheet, before: Sheet, after: Sheet, chosen: Choices) -> Pairing {
+  spec ids = chosen.key else cases.columns.first() else ""
+  claim succeeds
+    == (chosen.name_columns(cases, before, after)
+      and can_pair(cases, before, after, ids, chosen.ignored))
 
   // Each case appears once, in the file's order, with its own inputs and the answers to its own id.
   claim if succeeds { result.pairs.size == cases.rows.size }
@@ -104,9 +112,10 @@ pub fn pair(cases: Sheet, before: Sheet, after: Sheet, key: Text?, ignored: [Tex
   // No column goes uncompared unless it's the id or is ignored, and none is compared twice.
   claim if succeeds {
     every column: Text {
-      result.inputs.has(column) == is_wanted(cases, column, ids, ignored)
-        and result.fields.has(column) == is_wanted(before, column, ids, ignored)
-        and result.fields.has(column) == is_wanted(after, column, ids, ignored)
+      result.inputs.has(column)
+          == is_wanted(cases, column, ids, chosen.ignored + chosen.ignored_inputs)
+        and result.fields.has(column) == is_wanted(before, column, ids, chosen.ignored)
+        and result.fields.has(column) == is_wanted(after, column, ids, chosen.ignored)
     }
   }
 
@@ -124,10 +133,11 @@ pub fn pair(cases: Sheet, before: Sheet, after: Sheet, key: Text?, ignored: [Tex
 
   claim if succeeds { result.uncompared.all_distinct(column => column) }
 
-  id_column = key else cases.columns.first() else fail cases.error("the file is empty")
-  check_ignored(cases, before, after, ignored)
-  inputs = wanted_columns(cases, id_column, ignored)
-  fields = result_fields(before, after, id_column, ignored)
+  id_column = chosen.key else cases.columns.first() else fail cases.error("the file is empty")
+  chosen.check(cases, before, after)
+  inputs = wanted_columns(cases, id_column, chosen.ignored + chosen.ignored_inputs)
+  fields = result_fields(before, after, id_column, chosen.ignored)
+  uncompared = ignored_results(before, after, id_column, chosen.ignored)
   inputs_by_id = cells_by_id(cases, id_column, inputs, none)
   if inputs_by_id.is_empty() { fail cases.error("there are no cases") }
   old_answers = cells_by_id(before, id_column, fields, inputs_by_id)
@@ -138,18 +148,20 @@ pub fn pair(cases: Sheet, before: Sheet, after: Sheet, key: Text?, ignored: [Tex
     Pair { id, inputs: cells, before: old_answers.get(id), after: new_answers.get(id) }
   })
 
-  Pairing { inputs, fields, uncompared: ignored_results(before, after, id_column, ignored), pairs }
+  Pairing { inputs, fields, uncompared, pairs }
 }
 
-fn check_ignored(cases: Sheet, before: Sheet, after: Sheet, ignored: [Text]) {
-  claim succeeds == every column in ignored {
-    cases.columns.has(column) or before.columns.has(column) or after.columns.has(column)
-  }
+fn Choices.check(self, cases: Sheet, before: Sheet, after: Sheet) {
+  claim succeeds == @name_columns(cases, before, after)
 
-  for column in ignored {
-    if not (cases.columns.has(column) or before.columns.has(column) or after.columns.has(column)) {
-      fail BadInput { message: "--ignore: no file has a column \"{column}\"" }
-    }
+  anywhere = cases.columns + before.columns + after.columns
+  check_known(@ignored, anywhere, "--ignore: no file has a column")
+  check_known(@ignored_inputs, cases.columns, "--ignore-input: {cases.name} has no column")
+}
+
+fn check_known(columns: [Text], known: [Text], complaint: Str) {
+  if columns.first_where(column => not known.has(column)) is some(unknown) {
+    fail BadInput { message: "{complaint} \"{unknown}\"" }
   }
 }
 

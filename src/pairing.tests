@@ -1,17 +1,11 @@
 import ./sheets
 
-fn paired(cases: Str, before: Str, after: Str, key: Text? = none, ignored: [Text] = []) -> Pairing {
-  pair(
-    sheets.read("cases", cases),
-    sheets.read("old", before),
-    sheets.read("new", after),
-    key,
-    ignored,
-  )
+fn paired(cases: Str, before: Str, after: Str, chosen: Choices = Choices {}) -> Pairing {
+  pair(sheets.read("cases", cases), sheets.read("old", before), sheets.read("new", after), chosen)
 }
 
-fn refusal(cases: Str, before: Str, after: Str, ignored: [Text] = []) -> Text {
-  _ = paired(cases, before, after, ignored: ignored) catch e { return e.message }
+fn refusal(cases: Str, before: Str, after: Str, chosen: Choices = Choices {}) -> Text {
+  _ = paired(cases, before, after, chosen) catch e { return e.message }
   "accepted"
 }
 
@@ -30,7 +24,8 @@ test "rows are paired by id and columns by name, whatever their order" {
 }
 
 test "the key can be any column, and an ignored column is left out of every file" {
-  pairing = paired("x,y,id\n1,2,a", "id,fee,ran\na,1,x", "id,fee\na,1", "id", ["y", "ran"])
+  chosen = Choices { key: "id", ignored: ["y", "ran"] }
+  pairing = paired("x,y,id\n1,2,a", "id,fee,ran\na,1,x", "id,fee\na,1", chosen)
   expect pairing.inputs == ["x"] and pairing.fields == ["fee"]
 }
 
@@ -55,6 +50,6 @@ test "a comparison of nothing is refused" {
 }
 
 test "a mistyped --ignore is refused" {
-  expect refusal("id\na", "id,fee\na,1", "id,fee\na,1", ["fees"])
+  expect refusal("id\na", "id,fee\na,1", "id,fee\na,1", Choices { ignored: ["fees"] })
     == `--ignore: no file has a column "fees"`
 }
