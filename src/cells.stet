@@ -21,6 +21,19 @@ pub fn Cell.new(written: Str) -> Cell {
   Cell { text, value: value_of(text) }
 }
 
+// The cell stands for just what's written, even if that looks like a number or a date.
+pub spec fn Cell.is_literally(self, text: Str) -> Bool {
+  @text == text
+    and if text.is_empty() { @value is :blank } else { @value is :text(t) and t == text }
+}
+
+pub fn Cell.literal(written: Str) -> Cell {
+  claim result.is_literally(written.trim())
+
+  text = written.trim()
+  Cell { text, value: if text.is_empty() { :blank } else { :text(text) } }
+}
+
 fn value_of(text: Str) -> Value {
   if text.is_empty() { return :blank }
   if amounts.read(text) is some(number) { return :number(number) }
@@ -35,3 +48,6 @@ expect Cell("0").value != :blank
 expect Cell("2026-02-28").value is :date(_)
 expect Cell("2026-02-30").value == :text("2026-02-30")
 expect Cell("Paid").value != Cell("paid").value
+expect Cell.literal(" 007 ") == Cell { text: "007", value: :text("007") }
+expect Cell.literal("2026-02-28").value == :text("2026-02-28")
+expect Cell.literal("  ").value == :blank

@@ -24,6 +24,7 @@ data Options {
   key: Text?,                      // the column of case ids, if it isn't the first in CASES
   ignore: List<Text>,              // leave out this input or result column
   ignore_input: List<Text>,        // leave out this input, but not a result of the same name
+  text: List<Text>,                // compare this column as written, so that 007 isn't 7
   max_terms: search.Count = 3,     // the most terms in a pattern's condition
   min_cases: search.Count = 3,     // the fewest mismatches that make a pattern
   min_share: search.Percent = 50,  // the least percentage of a pattern's cases that disagree
@@ -39,6 +40,7 @@ Options is cli.Cli {
   key as "--key COLUMN"
   ignore as "--ignore COLUMN"
   ignore_input as "--ignore-input COLUMN"
+  text as "--text COLUMN"
 }
 
 const no_mismatches: u8 = 0
@@ -59,6 +61,7 @@ fn read_pairing(options: Options) -> pairing.Pairing {
     key: options.key,
     ignored: options.ignore,
     ignored_inputs: options.ignore_input,
+    text: options.text,
   }
 
   pairing.pair(cases, before, after, chosen)

@@ -294,6 +294,57 @@ test "--ignore-input is refused for a column that's only a result" with scenario
   })
 }
 
+test "--text compares a column as it's written" with scenarios {
+  with_files(
+    "id,type\nA,new\nB,new\nC,new\n",
+    "id,code,fee\nA,007,007\nB,1.10,5\nC, 042 ,5\n",
+    "id,code,fee\nA,7,7.0\nB,1.1,5\nC,042,5\n",
+    () => {
+      expected = """
+        Cases compared                3
+          agreeing                    1
+          differing only as approved  0
+          disagreeing                 2
+        Mismatches                    2
+          in 0 patterns               0
+          unexplained                 2
+
+        GROUPS
+          difference                         mismatches  total
+          code has assorted changes of text           2
+
+        UNEXPLAINED
+          case  field   old  new  difference
+          A     code    007    7  text
+          B     code   1.10  1.1  text
+
+        """
+      expect run_command("cases old new --text code")
+        == CommandResult { exit_code: 1, stdout: expected }
+      expect run_command("cases old new --text codes --text code")
+        == refused(`--text: no file has a column "codes"`)
+    },
+  )
+}
+
+test "a condition names a --text input as it's written" with scenarios {
+  with_changed_status("007", () => {
+    write_file("cases", "id,kind\na,007\nb,007\nc,007\nd,7\ne,7\nf,7")
+    expect run_command("cases old new --text kind").stdout.contains(`when kind is "007"`)
+  })
+}
+
+test "--text is about the results, and not the columns of the approvals" with scenarios {
+  with_files("id\na", "id,fee,amount\na,1,1", "id,fee,amount\na,2,2", () => {
+    write_file("ok", "field,amount\nfee,1\namount,1")
+    expect run_command("cases old new --approved ok --text amount --list").stdout.ends_with("""
+      a,amount,1,2,,unexplained,,amount has assorted changes of text
+      a,fee,1,2,1,approved,,
+
+      """)
+  })
+}
+
 test "a reader that goes away ends the tool with 141" with scenarios {
   with_one_case(() => {
     process = start_command("cases old new")

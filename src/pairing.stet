@@ -14,12 +14,28 @@ pub data Pairing {
 }
 
 // What the user says of the columns. `key` has the ids, and defaults to the first of the cases.
-pub data Choices { key: Text? = none, ignored: List<Text> = [], ignored_inputs: List<Text> = [] }
+pub data Choices {
+  key: Text? = none,
+  ignored: List<Text> = [],
+  ignored_inputs: List<Text> = [],
+  text: List<Text> = [],
+}
 
 // The cells are what the row has under these columns, in this order.
-spec fn are_read_from(cells: [Cell], sheet: Sheet, row: Row, columns: [Text]) -> Bool {
-  cells.size == columns.size
-    and every at, column in columns { cells[at].is_read_from(sheet.entry(row, column)) }
+spec fn are_read_from(
+  cells: [Cell],
+  sheet: Sheet,
+  row: Row,
+  columns: [Text],
+  chosen: Choices,
+) -> Bool {
+  cells.size == columns.size and every at, column in columns {
+    if chosen.text.has(column) {
+      cells[at].is_literally(sheet.entry(row, column))
+    } else {
+      cells[at].is_read_from(sheet.entry(row, column))
+    }
+  }
 }
 
 // Each row has an id of its own.
@@ -40,10 +56,11 @@ spec fn is_answer(
   id_column: Str,
   id: Str,
   fields: [Text],
+  chosen: Choices,
 ) -> Bool {
   if answer is some(cells) {
     any row in sheet.rows {
-      sheet.entry(row, id_column) == id and are_read_from(cells, sheet, row, fields)
+      sheet.entry(row, id_column) == id and are_read_from(cells, sheet, row, fields, chosen)
     }
   } else {
     every row in sheet.rows { sheet.entry(row, id_column) != id }
@@ -63,9 +80,10 @@ spec fn answers_cases(system: Sheet, cases: Sheet, id_column: Str) -> Bool {
 
 // Each column that the user chose is in a file where it could apply.
 spec fn Choices.name_columns(self, cases: Sheet, before: Sheet, after: Sheet) -> Bool {
-  (every column in @ignored_inputs { cases.columns.has(column) }) and every column in @ignored {
-    cases.columns.has(column) or before.columns.has(column) or after.columns.has(column)
-  }
+  (every column in @ignored_inputs { cases.columns.has(column) })
+    and every column in @ignored + @text {
+      cases.columns.has(column) or before.columns.has(column) or after.columns.has(column)
+    }
 }
 
 // Given sound choices, the files are refused just when this is false.
@@ -98,14 +116,27 @@ pub fn pair(cases: Sheet, before: Sheet, after: Sheet, chosen: Choices) -> Pairi
   claim if succeeds {
     every at, each in result.pairs {
       each.id == cases.entry(cases.rows[at], ids)
-        and are_read_from(each.inputs, cases, cases.rows[at], result.inputs)
+        and are_read_from(each.inputs, cases, cases.rows[at], result.inputs, chosen)
     }
   }
 
   claim if succeeds {
     every each in result.pairs {
-      is_answer(each.before, before, ids, each.id, result.fields)
-        and is_answer(each.after, after, ids, each.id, result.fields)
+      is_answer(each.before, before, ids, each.id, result.fields, chosen)
+        and is_answer(each.after, after, ids, each.id, result.fields, chosen)
+    }
+  }
+
+  // Two results in a column of text have the same value just if they're written the same.
+  claim if succeeds {
+    every each in result.pairs {
+      if each.before is some(was) and each.after is some(now) {
+        every at, field in result.fields {
+          if chosen.text.has(field) {
+            (was[at].value == now[at].value) == (was[at].text == now[at].text)
+          }
+        }
+      }
     }
   }
 
@@ -138,10 +169,10 @@ pub fn pair(cases: Sheet, before: Sheet, after: Sheet, chosen: Choices) -> Pairi
   inputs = wanted_columns(cases, id_column, chosen.ignored + chosen.ignored_inputs)
   fields = result_fields(before, after, id_column, chosen.ignored)
   uncompared = ignored_results(before, after, id_column, chosen.ignored)
-  inputs_by_id = cells_by_id(cases, id_column, inputs, none)
+  inputs_by_id = cells_by_id(cases, id_column, inputs, chosen, none)
   if inputs_by_id.is_empty() { fail cases.error("there are no cases") }
-  old_answers = cells_by_id(before, id_column, fields, inputs_by_id)
-  new_answers = cells_by_id(after, id_column, fields, inputs_by_id)
+  old_answers = cells_by_id(before, id_column, fields, chosen, inputs_by_id)
+  new_answers = cells_by_id(after, id_column, fields, chosen, inputs_by_id)
   if fields.is_empty() { fail before.error("there are no result fields to compare") }
 
   pairs = inputs_by_id.map((id, cells) => {
@@ -156,6 +187,7 @@ fn Choices.check(self, cases: Sheet, before: Sheet, after: Sheet) {
 
   anywhere = cases.columns + before.columns + after.columns
   check_known(@ignored, anywhere, "--ignore: no file has a column")
+  check_known(@text, anywhere, "--text: no file has a column")
   check_known(@ignored_inputs, cases.columns, "--ignore-input: {cases.name} has no column")
 }
 
@@ -194,7 +226,13 @@ fn ignored_results(before: Sheet, after: Sheet, id_column: Str, ignored: [Text])
 type CellsById = Map<Text, List<Cell>>
 
 // Returns each row's cells in the order of `columns`. A result has to be for one of the `cases`.
-fn cells_by_id(sheet: Sheet, id_column: Str, columns: [Text], cases: read CellsById?) -> CellsById {
+fn cells_by_id(
+  sheet: Sheet,
+  id_column: Str,
+  columns: [Text],
+  chosen: Choices,
+  cases: read CellsById?,
+) -> CellsById {
   claim succeeds
     == (is_keyed(sheet, id_column)
       and (every column in columns { sheet.columns.has(column) })
@@ -206,7 +244,7 @@ fn cells_by_id(sheet: Sheet, id_column: Str, columns: [Text], cases: read CellsB
   claim if succeeds {
     every at, row in sheet.rows {
       result.entry_list()[at].key == sheet.entry(row, id_column)
-        and are_read_from(result.entry_list()[at].value, sheet, row, columns)
+        and are_read_from(result.entry_list()[at].value, sheet, row, columns, chosen)
     }
   }
 
@@ -217,7 +255,7 @@ fn cells_by_id(sheet: Sheet, id_column: Str, columns: [Text], cases: read CellsB
     invariant found.size == at
     invariant every done in 0..at {
       found.entry_list()[done].key == sheet.entry(sheet.rows[done], id_column)
-        and are_read_from(found.entry_list()[done].value, sheet, sheet.rows[done], columns)
+        and are_read_from(found.entry_list()[done].value, sheet, sheet.rows[done], columns, chosen)
     }
 
     id = row.cells[id_position].trim()
@@ -228,10 +266,15 @@ fn cells_by_id(sheet: Sheet, id_column: Str, columns: [Text], cases: read CellsB
       fail sheet.error_at(row, "\"{id}\" isn't one of the cases")
     }
 
-    cells = positions.map(position => Cell(row.cells[position]))
-    prove are_read_from(cells, sheet, row, columns)
+    cells =
+      List.filled_by(columns.size, nth => chosen.cell(columns[nth], row.cells[positions[nth]]))
+    prove are_read_from(cells, sheet, row, columns, chosen)
     found[id] = cells
   }
 
   found
+}
+
+fn Choices.cell(self, column: Text, written: Str) -> Cell {
+  if @text.has(column) { Cell.literal(written) } else { Cell(written) }
 }

@@ -29,6 +29,14 @@ test "the key can be any column, and an ignored column is left out of every file
   expect pairing.inputs == ["x"] and pairing.fields == ["fee"]
 }
 
+test "a column of text is text in every file, and no other column is" {
+  results = "id,fee,code\na,07,07"
+  pairing = paired("id,code,x\na,07,07", results, results, Choices { text: ["code", "id"] })
+  (code, number) = (Cell { text: "07", value: :text("07") }, Cell("07"))
+  expect pairing.pairs
+    == [Pair { id: "a", inputs: [code, number], before: [number, code], after: [number, code] }]
+}
+
 test "files that can't be paired beyond doubt are refused" {
   good = "id,fee\na,1"
   expect refusal("id\na\n a", good, good) == `cases: line 3: case "a" appears twice`
