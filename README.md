@@ -32,6 +32,8 @@ They're comma-separated UTF-8, with a header row. Write numbers as `-1200.50` an
 | `--ignore COLUMN` | leaves out the input and the result of this name, such as a timestamp. The report names each result that it drops, below the summary. It can be repeated |
 | `--ignore-input COLUMN` | leaves out only the input, so a result of the same name is still compared. It can be repeated |
 | `--text COLUMN` | reads every cell of this input or result as text, so the code `007` isn't `7`. A blank is still blank. It can be repeated |
+| `--thousands` | also reads numbers whose whole digits are parted by commas into threes, as in `1,200.50` |
+| `--currency SIGN` | also reads numbers that directly follow this sign, as in `£5`, `-£5` and `£-5`. A cell with any other sign is text |
 | `--max-terms N` | the most terms in a condition (3). A range takes two |
 | `--min-cases N` | the fewest mismatches that make a pattern (3) |
 | `--min-share N` | the least percentage of a pattern's cases that disagree (50) |

@@ -15,11 +15,6 @@ const limit: Amount = one * 1_000_000_000_000
 // An amount that was read from a file.
 pub type Number = Amount where -limit < it < limit
 
-// For claims that needn't look into how a number is read.
-pub spec fn reads_as(text: Str, amount: Amount) -> Bool {
-  read(text) returns _ and read(text) == amount
-}
-
 // Reads a plain decimal such as "-12.50". It takes no exponent, since 12E3 may well be a code.
 pub fn read(text: Str) -> Number? {
   if text.has('e') or text.has('E') { return none }

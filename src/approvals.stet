@@ -1,6 +1,7 @@
 // The differences that someone has signed off.
 import ./amounts { Amount }
 import ./differences { Difference }
+import ./formats { Format }
 import ./sheets { Row, Sheet }
 
 // What an approval excuses. With no case, it applies to every case.
@@ -10,20 +11,20 @@ pub data Approvals { reasons: Map<Scope, Text> = Map() }
 const known_columns: List<Text> = ["field", "amount", "case", "reason"]
 
 // The row approves just this. It's for every case only if it names none.
-spec fn states(sheet: Sheet, row: Row, scope: Scope) -> Bool {
+spec fn states(sheet: Sheet, row: Row, format: Format, scope: Scope) -> Bool {
   scope.field == sheet.entry(row, "field")
-    and amounts.reads_as(sheet.entry(row, "amount"), scope.amount)
+    and format.reads_as(sheet.entry(row, "amount"), scope.amount)
     and (scope.case else "") == sheet.entry(row, "case")
     and scope.case != ""
 }
 
 // Reads the files as if their rows were in one.
-pub fn read(files: [Sheet]) -> Approvals {
+pub fn read(files: [Sheet], format: Format) -> Approvals {
   // No approval is made up, widened or lost.
   claim if succeeds {
     every scope, _ in result.reasons {
       any sheet in files {
-        any row in sheet.rows { states(sheet, row, scope) }
+        any row in sheet.rows { states(sheet, row, format, scope) }
       }
     }
   }
@@ -31,17 +32,17 @@ pub fn read(files: [Sheet]) -> Approvals {
   claim if succeeds {
     every sheet in files {
       every row in sheet.rows {
-        any scope, _ in result.reasons { states(sheet, row, scope) }
+        any scope, _ in result.reasons { states(sheet, row, format, scope) }
       }
     }
   }
 
   var approvals = Approvals {}
-  for sheet in files { approvals.add_rows(sheet) }
+  for sheet in files { approvals.add_rows(sheet, format) }
   approvals
 }
 
-fn Approvals.add_rows(edit self, sheet: Sheet) {
+fn Approvals.add_rows(edit self, sheet: Sheet, format: Format) {
   // If a misspelled "case" were skipped, its approvals would apply to every case.
   if sheet.columns.first_where(column => not known_columns.has(column)) is some(unknown) {
     fail sheet.error("column \"{unknown}\" isn't one of {known_columns.join(", ")}")
@@ -54,7 +55,7 @@ fn Approvals.add_rows(edit self, sheet: Sheet) {
   for row in sheet.rows {
     field = row.cells[field_at].trim()
     if field.is_empty() { fail sheet.error_at(row, "the approval names no field") }
-    amount = amounts.read(row.cells[amount_at].trim())
+    amount = format.number(row.cells[amount_at].trim())
       else fail sheet.error_at(row, "the amount must be a number, such as +5 or -0.01")
     scope = Scope { field, amount, case: optional_cell(row, case_at) }
     @reasons[scope] = optional_cell(row, reason_at) else ""

@@ -12,7 +12,7 @@ fn compared(after: Str, approved: Str) -> Case {
 }
 
 fn refusal(text: Str) -> Text {
-  _ = read([sheets.read("ok", text)]) catch e { return e.message }
+  _ = read([sheets.read("ok", text)], Format {}) catch e { return e.message }
   "accepted"
 }
 

@@ -2,6 +2,7 @@
 // doesn't turn the rest into text.
 import time
 import ./amounts
+import ./formats { Format }
 
 pub type Value = blank | number(amounts.Number) | date(time.Date) | text(Text)
 
@@ -9,16 +10,16 @@ pub type Value = blank | number(amounts.Number) | date(time.Date) | text(Text)
 pub data Cell { text: Text, value: Value }
 
 // Proofs about cells needn't look into how a number or a date is read.
-pub spec fn Cell.is_read_from(self, text: Str) -> Bool {
+pub spec fn Cell.is_read_from(self, text: Str, format: Format) -> Bool {
   opaque
-  @text == text and value_of(text) returns _ and @value == value_of(text)
+  @text == text and value_of(text, format) returns _ and @value == value_of(text, format)
 }
 
-pub fn Cell.new(written: Str) -> Cell {
-  claim result.is_read_from(written.trim())
+pub fn Cell.new(written: Str, format: Format = Format {}) -> Cell {
+  claim result.is_read_from(written.trim(), format)
 
   text = written.trim()
-  Cell { text, value: value_of(text) }
+  Cell { text, value: value_of(text, format) }
 }
 
 // The cell stands for just what's written, even if that looks like a number or a date.
@@ -34,9 +35,9 @@ pub fn Cell.literal(written: Str) -> Cell {
   Cell { text, value: if text.is_empty() { :blank } else { :text(text) } }
 }
 
-fn value_of(text: Str) -> Value {
+fn value_of(text: Str, format: Format) -> Value {
   if text.is_empty() { return :blank }
-  if amounts.read(text) is some(number) { return :number(number) }
+  if format.number(text) is some(number) { return :number(number) }
   if time.Date.parse(text) is some(date) { return :date(date) }
   :text(text)
 }

@@ -1,6 +1,7 @@
 // Builds what the other tests start from, out of CSV text.
 import ./amounts { Amount }
 import ./approvals
+import ./formats { Format }
 import ./pairing
 import ./sheets
 import ./study { Study }
@@ -9,7 +10,7 @@ pub fn amount(text: Str) -> Amount { amounts.read(text) else panic("{text} isn't
 
 pub fn study_of(cases: Str, before: Str, after: Str, approved: Str = "field,amount") -> Study {
   paired = pairing.pair(sheet(cases), sheet(before), sheet(after), pairing.Choices {})
-  study.compare(paired, approvals.read([sheet(approved)]))
+  study.compare(paired, approvals.read([sheet(approved)], Format {}))
 }
 
 fn sheet(text: Str) -> sheets.Sheet { sheets.read("a test's file", text) }

@@ -6,9 +6,11 @@ import io
 import system
 import ./approvals { Approvals }
 import ./findings
+import ./formats { Currency, Format }
 import ./groups
 import ./listing
 import ./pairing
+import ./quoting
 import ./report
 import ./search
 import ./sheets { BadInput, Sheet }
@@ -25,6 +27,8 @@ data Options {
   ignore: List<Text>,              // leave out this input or result column
   ignore_input: List<Text>,        // leave out this input, but not a result of the same name
   text: List<Text>,                // compare this column as written, so that 007 isn't 7
+  thousands: Bool,                 // also read numbers such as 1,200.50
+  currency: Text?,                 // also read numbers that follow this sign, such as £5
   max_terms: search.Count = 3,     // the most terms in a pattern's condition
   min_cases: search.Count = 3,     // the fewest mismatches that make a pattern
   min_share: search.Percent = 50,  // the least percentage of a pattern's cases that disagree
@@ -41,6 +45,7 @@ Options is cli.Cli {
   ignore as "--ignore COLUMN"
   ignore_input as "--ignore-input COLUMN"
   text as "--text COLUMN"
+  currency as "--currency SIGN"
 }
 
 const no_mismatches: u8 = 0
@@ -48,12 +53,29 @@ const mismatches_remain: u8 = 1
 const bad_input: u8 = 2
 const lost_output: u8 = 3
 
+fn read_format(options: Options) -> Format {
+  var format = Format { has_thousands: options.thousands }
+  if options.currency is some(sign) {
+    format.currency = Currency.of(sign) else fail bad_option(
+      "--currency",
+      sign,
+      "is empty, or has a digit, space, comma, point, plus or minus",
+    )
+  }
+
+  format
+}
+
+fn bad_option(name: Str, value: Str, complaint: Str) -> BadInput {
+  BadInput { message: "{name}: {quoting.quoted(value)} {complaint}" }
+}
+
 fn read_sheet(file: cli.File) -> Sheet {
   text = io.read_text(file.path()) catch e { fail BadInput { message: "{e.unquoted()}" } }
   sheets.read(file.text(), text)
 }
 
-fn read_pairing(options: Options) -> pairing.Pairing {
+fn read_pairing(options: Options, format: Format) -> pairing.Pairing {
   cases = read_sheet(options.cases)
   before = read_sheet(options.before)
   after = read_sheet(options.after)
@@ -62,13 +84,14 @@ fn read_pairing(options: Options) -> pairing.Pairing {
     ignored: options.ignore,
     ignored_inputs: options.ignore_input,
     text: options.text,
+    format,
   }
 
   pairing.pair(cases, before, after, chosen)
 }
 
-fn read_approvals(options: Options) -> Approvals {
-  approvals.read(options.approved.map(file => read_sheet(file)))
+fn read_approvals(options: Options, format: Format) -> Approvals {
+  approvals.read(options.approved.map(file => read_sheet(file)), format)
 }
 
 fn report_error(exit_code: u8, message: Str) -> u8 {
@@ -77,8 +100,9 @@ fn report_error(exit_code: u8, message: Str) -> u8 {
 
 fn main() -> u8 {
   options = cli.read<Options>("oldnew") catch e { return cli.report(e) }
-  approved = read_approvals(options) catch e { return report_error(bad_input, e.message) }
-  paired = read_pairing(options) catch e { return report_error(bad_input, e.message) }
+  format = read_format(options) catch e { return report_error(bad_input, e.message) }
+  approved = read_approvals(options, format) catch e { return report_error(bad_input, e.message) }
+  paired = read_pairing(options, format) catch e { return report_error(bad_input, e.message) }
   compared = study.compare(paired, approved)
   mismatches = groups.classify(compared)
   limits = search.Limits {

@@ -345,6 +345,64 @@ test "--text is about the results, and not the columns of the approvals" with sc
   })
 }
 
+test "--thousands and --currency read results and approved amounts" with scenarios {
+  with_files(
+    "id,type\nA,new\nB,new\nC,new\nD,new\nE,new\nF,new\n",
+    "id,fee\nA,\"£1,200.00\"\nB,-£5\nC,£999.50\nD,$5\nE,\"1,20\"\nF,£200\n",
+    "id,fee\nA,1200\nB,£-5.00\nC,\"£1,024.50\"\nD,£5\nE,120\nF,\"1,200\"\n",
+    () => {
+      write_file("ok", "field,amount,case,reason\nfee,\"+£1,000\",F,Back fees\n")
+      expected = """
+        Cases compared                6
+          agreeing                    2
+          differing only as approved  1
+          disagreeing                 3
+        Mismatches                    3
+          in 0 patterns               0
+          unexplained                 3
+
+        APPROVED DIFFERENCES
+          field  amount  cases  reason
+          fee    +1,000      1  Back fees
+
+        TOTALS OF THE MISMATCHES
+          field  new is higher  new is lower
+          fee              +25             0
+
+        GROUPS
+          difference                        mismatches  total
+          fee has assorted changes of text           2
+          fee is higher by 10 to under 100           1    +25
+
+        UNEXPLAINED
+          case  field      old        new  difference
+          C     fee    £999.50  £1,024.50  +25
+          D     fee         $5         £5  text
+          E     fee       1,20        120  text
+
+        """
+      expect run_command("cases old new --thousands --currency £ --approved ok")
+        == CommandResult { exit_code: 1, stdout: expected }
+    },
+  )
+}
+
+test "no format applies to an id, or to a --text column" with scenarios {
+  with_files("id\n£5\n5", "id,fee\n£5,£1\n5,2", "id,fee\n£5,1\n5,2", () => {
+    expect run_command("cases old new --currency £").exit_code == 0
+    expect run_command("cases old new --currency £ --text fee").stdout.ends_with("£1    1  text\n")
+  })
+}
+
+test "a --currency that could be misread is refused" with scenarios {
+  sign = each("", "kr.", "-", "1")
+  with_one_case(() => {
+    expect run_command("cases old new --currency '{sign}'") == refused(
+      "--currency: \"{sign}\" is empty, or has a digit, space, comma, point, plus or minus"
+    )
+  })
+}
+
 test "a reader that goes away ends the tool with 141" with scenarios {
   with_one_case(() => {
     process = start_command("cases old new")

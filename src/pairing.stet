@@ -1,5 +1,6 @@
 // Pairs each case with the two systems' answers to it, by its id.
 import ./cells { Cell }
+import ./formats { Format }
 import ./sheets { BadInput, Row, Sheet }
 
 // A system's answer has a cell for each compared field, and is none if the system gave no row.
@@ -19,6 +20,7 @@ pub data Choices {
   ignored: List<Text> = [],
   ignored_inputs: List<Text> = [],
   text: List<Text> = [],
+  format: Format = Format {},  // of all but the ids and the columns of text
 }
 
 // The cells are what the row has under these columns, in this order.
@@ -33,7 +35,7 @@ spec fn are_read_from(
     if chosen.text.has(column) {
       cells[at].is_literally(sheet.entry(row, column))
     } else {
-      cells[at].is_read_from(sheet.entry(row, column))
+      cells[at].is_read_from(sheet.entry(row, column), chosen.format)
     }
   }
 }
@@ -276,5 +278,5 @@ fn cells_by_id(
 }
 
 fn Choices.cell(self, column: Text, written: Str) -> Cell {
-  if @text.has(column) { Cell.literal(written) } else { Cell(written) }
+  if @text.has(column) { Cell.literal(written) } else { Cell(written, @format) }
 }

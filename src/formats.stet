@@ -1,0 +1,45 @@
+// The forms in which offices export numbers. A file can't settle its own, since 1,200 may mean 1.2,
+// so the user names them. The plain forms are always read too.
+import ./amounts { Amount, Number }
+
+pub type Currency = Text where is_currency(it)
+
+pub data Format { has_thousands: Bool = false, currency: Currency? = none }
+
+// No part of a sign may pass for part of a number.
+fn is_currency(sign: Str) -> Bool {
+  not sign.is_empty()
+    and not sign.chars.any(
+      char => char.is_digit() or char.is_space() or char is ',' | '.' | '+' | '-'
+    )
+}
+
+// For claims that needn't look into how a number is read.
+pub spec fn Format.reads_as(self, text: Str, amount: Amount) -> Bool {
+  @number(text) returns _ and @number(text) == amount
+}
+
+pub fn Format.number(self, text: Str) -> Number? {
+  if amounts.read(text) is some(plain) { return plain }
+  bare = @without_currency(text) else text
+  amounts.read(@without_commas(bare) else bare)
+}
+
+// A plus or a minus on both sides of the sign leaves two, which is no number.
+fn Format.without_currency(self, text: Str) -> Text? {
+  (before, after) = text.cut_text(try @currency)
+  if before is "" | "+" | "-" { before + try after } else { none }
+}
+
+// Checks where the commas are, and leaves the digits to `amounts.read`.
+fn Format.without_commas(self, text: Str) -> Text? {
+  if not @has_thousands { return none }
+  whole = text.cut('.').0
+  (first, rest) = whole.cut(',')
+  leading = first.trim_chars(plus_or_minus)
+  is_grouped = (try rest).split(',').all(group => group.size == 3)
+  if not is_grouped or leading.size is not 1..=3 or leading.starts_with("0") { return none }
+  whole.replace(",", "") + text[whole.size..]
+}
+
+const plus_or_minus = ascii_set("+-")
