@@ -17,7 +17,9 @@ That prints [example/report.txt](example/report.txt): a summary, the groups, the
 *Explains* counts the mismatches that are assigned to this pattern alone. *Covers* counts every case that meets the condition, whatever is wrong with it, so two patterns can cover the same case. A difference is always new minus old.
 
 ## Files
-They're comma-separated UTF-8, with a header row. Write numbers as `-1200.50` and dates as `2026-02-27`. Anything else is text.
+They're comma-separated UTF-8, with a header row. Numbers such as `-1200.50` and dates such as `2026-02-27` are always read. `--thousands`, `--currency` and `--dates` each add a form, for inputs, results and approved amounts, but never for ids or a `--text` column. So with the first two, `£1,200.00` agrees with `1200`. Cells are shown as they're written, while conditions, differences and totals look the same whatever the form.
+
+Anything else is text, which has no size or direction. That includes decimal commas (`12,50`), negatives in brackets (`(5)`) and dates with times. `--thousands` reads `1,200` as twelve hundred, so don't give it for files that have decimal commas.
 
 | File | Columns |
 |-|-|
@@ -34,6 +36,7 @@ They're comma-separated UTF-8, with a header row. Write numbers as `-1200.50` an
 | `--text COLUMN` | reads every cell of this input or result as text, so the code `007` isn't `7`. A blank is still blank. It can be repeated |
 | `--thousands` | also reads numbers whose whole digits are parted by commas into threes, as in `1,200.50` |
 | `--currency SIGN` | also reads numbers that directly follow this sign, as in `£5`, `-£5` and `£-5`. A cell with any other sign is text |
+| `--dates ORDER` | also reads dates such as `27/02/2026` with `dmy`, or `2/27/2026` with `mdy` |
 | `--max-terms N` | the most terms in a condition (3). A range takes two |
 | `--min-cases N` | the fewest mismatches that make a pattern (3) |
 | `--min-share N` | the least percentage of a pattern's cases that disagree (50) |

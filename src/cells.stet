@@ -38,7 +38,7 @@ pub fn Cell.literal(written: Str) -> Cell {
 fn value_of(text: Str, format: Format) -> Value {
   if text.is_empty() { return :blank }
   if format.number(text) is some(number) { return :number(number) }
-  if time.Date.parse(text) is some(date) { return :date(date) }
+  if format.date(text) is some(date) { return :date(date) }
   :text(text)
 }
 

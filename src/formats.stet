@@ -1,10 +1,18 @@
-// The forms in which offices export numbers. A file can't settle its own, since 1,200 may mean 1.2,
-// so the user names them. The plain forms are always read too.
+// The forms in which offices export numbers and dates. A file can't settle its own, since 1/2/2026
+// may be in either month, so the user names them. The plain forms are always read too.
+import time
 import ./amounts { Amount, Number }
 
 pub type Currency = Text where is_currency(it)
+pub type DateOrder = dmy | mdy
 
-pub data Format { has_thousands: Bool = false, currency: Currency? = none }
+pub data Format {
+  has_thousands: Bool = false,
+  currency: Currency? = none,
+  date_order: DateOrder? = none,
+}
+
+const plus_or_minus = ascii_set("+-")
 
 // No part of a sign may pass for part of a number.
 fn is_currency(sign: Str) -> Bool {
@@ -42,4 +50,15 @@ fn Format.without_commas(self, text: Str) -> Text? {
   whole.replace(",", "") + text[whole.size..]
 }
 
-const plus_or_minus = ascii_set("+-")
+pub fn Format.date(self, text: Str) -> time.Date? {
+  if time.Date.parse(text) is some(plain) { return plain }
+  order = try @date_order
+  [first, second, year] = text.split('/').list() else return none
+  if first.size > 2 or second.size > 2 or year.size != 4 { return none }
+  (day, month) = match order {
+    :dmy => (first, second)
+    :mdy => (second, first)
+  }
+
+  time.Date.of(try year.parse_digits(10), try month.parse_digits(10), try day.parse_digits(10))
+}

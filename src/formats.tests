@@ -1,3 +1,4 @@
+import time
 import ./fixtures { amount }
 
 const commas = Format { has_thousands: true }
@@ -75,4 +76,31 @@ fn check_endings(format: Format, start: Str, room: Int) {
 
 test "every short run of digits, marks and signs is read as the model reads it" {
   check_endings(each(Format {}, commas, pounds, both), "", 6)
+}
+
+const day_first = Format { date_order: :dmy }
+const month_first = Format { date_order: :mdy }
+
+test "a date is read in the order that's named, and in no other" {
+  expect day_first.date(each("1/3/2026", "01/03/2026", "2026-03-01")) == time.Date.of(2026, 3, 1)
+  expect month_first.date("1/3/2026") == time.Date.of(2026, 1, 3)
+  expect month_first.date("27/02/2026") is none and Format {}.date("27/02/2026") is none
+}
+
+test "a date with other digits or marks, or with a time, is text" {
+  expect day_first.date(each("1/3/26", "1/3/02026", "001/3/2026", "1/003/2026", "2026/03/01"))
+    is none
+  expect day_first.date(each("/3/2026", "+1/3/2026", "1/3/+026", "1/ 3/2026", "1-3-2026")) is none
+  expect day_first.date(each("1/3/2026/1", "1/3/2026 09:30")) is none
+}
+
+test "a date with slashes exists just when its plain form does" {
+  year = each("0000", "1900", "2024", "2026", "9999")
+  for month in 0..=13 {
+    for day in 0..=32 {
+      expected = time.Date.parse("{year}-{month.zero_pad(2)}-{day.zero_pad(2)}")
+      expect day_first.date("{day}/{month.zero_pad(2)}/{year}") == expected
+      expect month_first.date("{month}/{day.zero_pad(2)}/{year}") == expected
+    }
+  }
 }

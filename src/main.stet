@@ -6,7 +6,7 @@ import io
 import system
 import ./approvals { Approvals }
 import ./findings
-import ./formats { Currency, Format }
+import ./formats { Currency, DateOrder, Format }
 import ./groups
 import ./listing
 import ./pairing
@@ -29,6 +29,7 @@ data Options {
   text: List<Text>,                // compare this column as written, so that 007 isn't 7
   thousands: Bool,                 // also read numbers such as 1,200.50
   currency: Text?,                 // also read numbers that follow this sign, such as £5
+  dates: Text?,                    // also read dates with slashes, in the order dmy or mdy
   max_terms: search.Count = 3,     // the most terms in a pattern's condition
   min_cases: search.Count = 3,     // the fewest mismatches that make a pattern
   min_share: search.Percent = 50,  // the least percentage of a pattern's cases that disagree
@@ -46,6 +47,7 @@ Options is cli.Cli {
   ignore_input as "--ignore-input COLUMN"
   text as "--text COLUMN"
   currency as "--currency SIGN"
+  dates as "--dates ORDER"
 }
 
 const no_mismatches: u8 = 0
@@ -61,6 +63,11 @@ fn read_format(options: Options) -> Format {
       sign,
       "is empty, or has a digit, space, comma, point, plus or minus",
     )
+  }
+
+  if options.dates is some(order) {
+    format.date_order =
+      DateOrder.from_name(order) else fail bad_option("--dates", order, "isn't dmy or mdy")
   }
 
   format

@@ -403,6 +403,78 @@ test "a --currency that could be misread is refused" with scenarios {
   })
 }
 
+test "--dates reads results with slashes" with scenarios {
+  with_files(
+    "id,type\nA,new\nB,new\nC,new\nD,new\n",
+    "id,due\nA,1/3/2026\nB,27/02/2026\nC,30/02/2026\nD,01/03/26\n",
+    "id,due\nA,2026-03-01\nB,02/03/2026\nC,2026-03-02\nD,2026-03-01\n",
+    () => {
+      expected = """
+        Cases compared                4
+          agreeing                    1
+          differing only as approved  0
+          disagreeing                 3
+        Mismatches                    3
+          in 0 patterns               0
+          unexplained                 3
+
+        GROUPS
+          difference                        mismatches  total
+          due has assorted changes of text           2
+          due is later by 1 to 9 days                1
+
+        UNEXPLAINED
+          case  field         old         new  difference
+          B     due    27/02/2026  02/03/2026  3 days later
+          C     due    30/02/2026  2026-03-02  text
+          D     due      01/03/26  2026-03-01  text
+
+        """
+      expect run_command("cases old new --dates dmy")
+        == CommandResult { exit_code: 1, stdout: expected }
+      expect run_command("cases old new --dates ymd") == refused(`--dates: "ymd" isn't dmy or mdy`)
+    },
+  )
+}
+
+test "a fault in February is found in inputs with slashes" with scenarios {
+  var cases = "id,filed\n", before = "id,fee\n", after = "id,fee\n"
+  for id in 0..48 {
+    month = id / 4 % 6 + 1
+    cases.add("C{id},{month}/{[2, 11, 19, 27][id % 4]}/{2025 + id / 24}\n")
+    before.add("C{id},EUR{100 + id}\n")
+    after.add("C{id},{if month == 2 { 125 + id } else { 100 + id }}\n")
+  }
+
+  with_files(cases, before, after, () => {
+    expected = """
+      Cases compared                48
+        agreeing                    40
+        differing only as approved   0
+        disagreeing                  8
+      Mismatches                     8
+        in 1 pattern                 8
+        unexplained                  0
+
+      TOTALS OF THE MISMATCHES
+        field  new is higher  new is lower
+        fee             +200             0
+
+      GROUPS
+        difference           mismatches  total
+        fee is higher by 25           8   +200
+
+      PATTERNS
+      1. fee is higher by 25 when filed is in February
+         Explains 8 mismatches, totaling +200 (+25 each).
+         Covers 8 cases: 8 disagreeing, 0 agreeing.
+
+      """
+    expect run_command("cases old new --dates mdy --currency EUR --samples 0")
+      == CommandResult { exit_code: 1, stdout: expected }
+  })
+}
+
 test "a reader that goes away ends the tool with 141" with scenarios {
   with_one_case(() => {
     process = start_command("cases old new")
