@@ -34,6 +34,7 @@ None.
 - Approvals with the same field, amount and reason share a line of the report. Each one that excused nothing is also listed as unused, which doesn't change the exit code. If two rows approve the same thing, even in different files, the later reason is shown.
 - If an approval for one case and one for every case both fit, the case is counted beside its own.
 - An exact amount, a percentage, a number of days or a change of text gets its own group if at least 3 mismatches have it, and at least 1 in 20 of those in its field. A percentage is in steps of 0.1, and has to fit to within 0.01. A difference in whole cents joins a common percentage that would round to it, even if another is nearer.
+- A change between text and a number or a date is grouped by that value, however it's written. The group's name has a plain form, as in `changes from "1200.00" to "n/a"`. It keeps the number's digits if all of its cells have the same, and otherwise has the shortest form, `1200`.
 - A pattern belongs to one group, so a fault that causes errors of several sizes can appear as several patterns with the same condition.
 - A condition where at least 95% of the cases have a mismatch in the field is preferred to a broader one.
 - Mismatches that cluster under a condition that falls short of `--min-share` are unexplained, unless another pattern describes them.

@@ -131,9 +131,8 @@ pub fn signed(amount: Int) -> Text {
 // Takes the words that follow a result's name, such as "is higher by 2%".
 pub fn is_change(was: Str, now: Str, words: Str) -> Bool {
   if days_between(was, now) is some(days) { return is_shift(days, words) }
-  (some(before), some(after)) = (number(was), number(now))
-    else return words == "has assorted changes of text"
-      or words == "changes from \"{was}\" to \"{now}\""
+  (some(before), some(after)) =
+    (number(was), number(now)) else return is_change_of_text(was, now, words)
 
   size = (after - before).abs()
   extent = words.strip_prefix(if after > before { "is higher by " } else { "is lower by " })
@@ -148,4 +147,12 @@ pub fn is_change(was: Str, now: Str, words: Str) -> Bool {
     [exact] => size == stated(exact)
     else => panic("unknown size: {words}")
   }
+}
+
+// A number is named by its own digits, or in its shortest form.
+fn is_change_of_text(was: Str, now: Str, words: Str) -> Bool {
+  (short_was, short_now) = (number(was).map(plain) else was, number(now).map(plain) else now)
+  words == "has assorted changes of text"
+    or words == "changes from \"{was}\" to \"{now}\""
+    or words == "changes from \"{short_was}\" to \"{short_now}\""
 }

@@ -35,6 +35,30 @@ pub fn Cell.literal(written: Str) -> Cell {
   Cell { text, value: if text.is_empty() { :blank } else { :text(text) } }
 }
 
+// The two have one value. Only a number or a date may be written differently.
+pub spec fn Cell.stands_for(self, other: Cell) -> Bool {
+  @value == other.value and (@value is :number(_) | :date(_) or @text == other.text)
+}
+
+// Rewrites the cell in a plain form with the same digits, so £1,200.00 becomes 1200.00.
+pub fn Cell.unformatted(self) -> Cell {
+  claim result.stands_for(self)
+
+  match @value {
+    :number(_) => Cell { ..self, text: formats.bare_number(@text) }
+    :date(date) => Cell { ..self, text: "{date}" }
+    :blank | :text(_) => self
+  }
+}
+
+// Rewrites the cell in the one form that all cells of its value share, so £1,200.00 becomes 1200.
+pub fn Cell.canonical(self) -> Cell {
+  claim result.stands_for(self)
+
+  :number(number) = @value else return @unformatted()
+  Cell { ..self, text: amounts.plain(number) }
+}
+
 fn value_of(text: Str, format: Format) -> Value {
   if text.is_empty() { return :blank }
   if format.number(text) is some(number) { return :number(number) }

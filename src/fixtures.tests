@@ -8,9 +8,15 @@ import ./study { Study }
 
 pub fn amount(text: Str) -> Amount { amounts.read(text) else panic("{text} isn't a number") }
 
-pub fn study_of(cases: Str, before: Str, after: Str, approved: Str = "field,amount") -> Study {
-  paired = pairing.pair(sheet(cases), sheet(before), sheet(after), pairing.Choices {})
-  study.compare(paired, approvals.read([sheet(approved)], Format {}))
+pub fn study_of(
+  cases: Str,
+  before: Str,
+  after: Str,
+  approved: Str = "field,amount",
+  format: Format = Format {},
+) -> Study {
+  paired = pairing.pair(sheet(cases), sheet(before), sheet(after), pairing.Choices { format })
+  study.compare(paired, approvals.read([sheet(approved)], format))
 }
 
 fn sheet(text: Str) -> sheets.Sheet { sheets.read("a test's file", text) }

@@ -50,6 +50,16 @@ fn Format.without_commas(self, text: Str) -> Text? {
   whole.replace(",", "") + text[whole.size..]
 }
 
+// Drops the commas and the currency sign from a number that was read in any format.
+pub fn bare_number(text: Str) -> Text {
+  var bare = ""
+  for char in text.chars {
+    if char.is_digit() or char is '.' | '+' | '-' { bare.push_char(char) }
+  }
+
+  bare
+}
+
 pub fn Format.date(self, text: Str) -> time.Date? {
   if time.Date.parse(text) is some(plain) { return plain }
   order = try @date_order

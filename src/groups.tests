@@ -1,20 +1,22 @@
 import ./fixtures { amount, study_of }
+import ./formats { Format }
 
 // Makes a case of each old and new fee in a list such as "10>15 20>25".
-fn mismatches_of(changes: Str) -> List<Mismatch> {
+fn mismatches_of(changes: Str, format: Format = Format {}) -> List<Mismatch> {
   var cases = "id\n", before = "id,fee\n", after = "id,fee\n"
   for id, change in changes.words().list() {
     (was, some(now)) = change.cut('>') else panic("a change has a >")
     cases.add("{id}\n")
-    before.add("{id},{was}\n")
-    after.add("{id},{now}\n")
+    before.add("{id},\"{was}\"\n")
+    after.add("{id},\"{now}\"\n")
   }
 
-  classify(study_of(cases, before, after))
+  classify(study_of(cases, before, after, format: format))
 }
 
-fn grouped(changes: Str) -> List<Text> {
-  gather(mismatches_of(changes)).map(group => "{group.mismatches.size}: {group.symptom.describe()}")
+fn grouped(changes: Str, format: Format = Format {}) -> List<Text> {
+  gather(mismatches_of(changes, format))
+    .map(group => "{group.mismatches.size}: {group.symptom.describe()}")
 }
 
 test "opposite errors of one size are separate groups, and separate totals" {
@@ -121,4 +123,24 @@ test "any two numbers make one group, or none if they're equal" (
 ) {
   change = "{amounts.plain(was)}>{amounts.plain(now)} "
   expect grouped(change.repeat(each(1, 3))).size == Int(was != now)
+}
+
+const exported = Format { has_thousands: true, currency: "£", date_order: :dmy }
+
+test "a number or a date that turns into text is one group, in whatever forms it's written" {
+  expect grouped("1200>n/a £1,200.00>n/a 1,200>n/a", exported)
+    == [`3: fee changes from "1200" to "n/a"`]
+  expect grouped(">1/3/2026 >01/03/2026 >2026-03-01", exported)
+    == [`3: fee changes from "" to "2026-03-01"`]
+}
+
+test "such a group keeps a number's digits if all of its cells have the same" {
+  expect grouped("5.00>n/a 5.00>n/a 5.00>n/a") == [`3: fee changes from "5.00" to "n/a"`]
+  expect grouped("-£5.00>n/a £-5.00>n/a -5.00>n/a", exported)
+    == [`3: fee changes from "-5.00" to "n/a"`]
+  expect grouped("5.00>n/a 5.00>n/a 5.00>n/a 5.0>n/a") == [`4: fee changes from "5" to "n/a"`]
+}
+
+test "two such changes are too few for a group, even when they're spelled the shortest way" {
+  expect grouped("5>n/a 5>n/a") == ["2: fee has assorted changes of text"]
 }

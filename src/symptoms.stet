@@ -1,5 +1,6 @@
 // A symptom is what the mismatches of one group have in common: a field, a direction and a size.
 import ./amounts { Amount, cent }
+import ./cells { Cell }
 import ./differences { Difference, Missing }
 import ./quoting { quoted }
 
@@ -14,7 +15,7 @@ pub type Extent =
 pub type Symptom =
   | amount(field: Text, direction: Direction, extent: Extent)
   | days(field: Text, direction: Direction, fewest: Int, most: Int)
-  | text(field: Text, before: Text, after: Text)
+  | text(field: Text, before: Cell, after: Cell)
   | other_text(field: Text)
   | no_result(Missing)
 
@@ -36,8 +37,8 @@ pub spec fn Symptom.fits(self, difference: Difference) -> Bool {
     :text(field, before, after) => {
       difference.field == field
         and difference.change is :text
-        and difference.before.text == before
-        and difference.after.text == after
+        and before.stands_for(difference.before)
+        and after.stands_for(difference.after)
     }
     :other_text(field) => difference.field == field and difference.change is :text
     :no_result(missing) => difference.change == :no_result(missing)
@@ -81,7 +82,13 @@ pub fn narrow(difference: Difference) -> List<Symptom> {
       [exact, of_amount(difference, amount, :per_thousand(rate))]
     }
     :days(days) => [of_days(difference, days, days.abs(), days.abs())]
-    :text => [:text(field_of(difference), difference.before.text, difference.after.text)]
+    :text => {
+      // The second gathers every spelling of a number. If there's only one, the first names it.
+      (field, was, now) = (field_of(difference), difference.before, difference.after)
+      spelled = Symptom.text(field, was.unformatted(), now.unformatted())
+      by_value = Symptom.text(field, was.canonical(), now.canonical())
+      if spelled == by_value { [spelled] } else { [spelled, by_value] }
+    }
     :no_result(_) => []
   }
 }
@@ -150,7 +157,8 @@ pub fn Symptom.describe(self) -> Text {
       way = if direction == :higher { "later" } else { "earlier" }
       "{field} is {way} by {from}{most.with_noun("day")}"
     }
-    :text(field, before, after) => "{field} changes from {quoted(before)} to {quoted(after)}"
+    :text(field, before, after) =>
+      "{field} changes from {quoted(before.text)} to {quoted(after.text)}"
     :other_text(field) => "{field} has assorted changes of text"
     :no_result(missing) => missing.text
   }
