@@ -1,4 +1,4 @@
-// Whatever columns the files have, and whatever is left out, no result goes missing in silence.
+// Whatever the options say of the columns, no difference in a result goes missing in silence.
 import csv
 import server/scenarios { run_command, write_file }
 import ./main
@@ -54,5 +54,31 @@ test "every result is either compared or named in the report as not compared" (
     named = named_in(run_command(command).stdout)
     expect (compared + named).sorted() == results.sorted()
     expect named == columns_of(ignored).filter(name => results.has(name))
+  })
+}
+
+const codes: List<Text> = [
+  "", " ", "0", "7", " 7 ", "007", "+7", "7.0", "£7", "1000", "1,000", "2026-03-01", "1/3/2026",
+  "01/03/2026",
+]
+
+test "two cells of a --text column agree just if they're written the same" with scenarios {
+  var cases = "id\n", before = "id,code\n", after = "id,code\n", differing = List<Text>()
+  for i, was in codes {
+    for j, now in codes {
+      cases.add("{i}-{j}\n")
+      before.add("{i}-{j},\"{was}\"\n")
+      after.add("{i}-{j},\"{now}\"\n")
+      if was.trim() != now.trim() { differing.push("{i}-{j}") }
+    }
+  }
+
+  formats = each("", "--thousands --currency £ --dates dmy")
+  scenarios.run(main.main, autostart: false, () => {
+    write_file("cases", cases)
+    write_file("old", before)
+    write_file("new", after)
+    rows = csv.rows(run_command("cases old new --list --text code {formats}").stdout, ',')
+    expect rows[1..].map(row => row[0]).sorted() == differing.sorted()
   })
 }

@@ -2,9 +2,10 @@
 // check all that the program prints about them.
 import random
 import time
-import server/scenarios
+import server/scenarios { run_command }
 import ./analyst
 import ./main
+import ./office { Style }
 import ./recount
 import ./trial { Approval, Case, Trial, meets_all }
 
@@ -33,6 +34,8 @@ table Effect   | group: Str {
   later        | "due is later by 1 day"
   earlier      | "due is earlier by 100 to 999 days"
   status       | `status changes from "paid" to "due"`
+  crashed      | `fee changes from "12000" to "n/a"`
+  undated      | `due changes from "2024-02-09" to ""`
   garbled      | "tax has assorted changes of text"
   old_lost     | "no result from the old system"
   new_lost     | "no result from the new system"
@@ -96,12 +99,18 @@ fn change(edit cell: Text, to: fn(Int) -> Int) {
 }
 
 fn postpone(edit cell: Text, days: Int) {
+  if cell.is_empty() { return }
   cell = "{time.Date.parse(cell)?.plus_days(days) else panic("it's a date near 2024")}"
 }
 
 fn Effect.strike(self, edit case: Case, edit rng: random.Rng) {
   if self is :old_lost | :both_lost { case.before = none }
   if self is :new_lost | :both_lost { case.after = none }
+  if edit case.before is some(before) {
+    if self is :crashed { before[0] = "12000" }
+    if self is :undated { before[3] = "2024-02-09" }
+  }
+
   edit after = case.after else return
   match self {
     :higher => change(edit after[0], fee => fee + 5000)
@@ -113,6 +122,8 @@ fn Effect.strike(self, edit case: Case, edit rng: random.Rng) {
     :later => postpone(edit after[3], 1)
     :earlier => postpone(edit after[3], -100 - rng.below(900))
     :status => after[2] = "due"
+    :crashed => after[0] = "n/a"
+    :undated => after[3] = ""
     :garbled => after[1] = if rng.below(20) == 0 { "" } else { "E{rng.below(1000)}" }
     :old_lost | :new_lost | :both_lost => {}
   }
@@ -168,6 +179,7 @@ test "all that's printed about planted faults matches the model" (
   faults: Faults,
   sign_offs: SignOffs,
   file_sizes: FileSizes,
+  style: Style,
   max_terms: Few,
   min_cases: Few,
   share: Share,
@@ -177,6 +189,7 @@ test "all that's printed about planted faults matches the model" (
   run = Trial {
     ..planted(seed, count.size, faults, sign_offs),
     file_sizes: file_sizes.map(size => Size(size)),
+    style,
     max_terms,
     min_cases,
     min_share: share.percent,
@@ -186,10 +199,35 @@ test "all that's printed about planted faults matches the model" (
   scenarios.run(main.main, autostart: false, () => { _ = recount.check(run) })
 }
 
+// Returns the report without its samples and unexplained rows, which show cells as they're written.
+fn findings_of(run: Trial) -> Text {
+  run.write_files()
+  run_command(Trial { ..run, samples: 0 }.arguments()).stdout.cut_text("UNEXPLAINED").0
+}
+
+test "rewriting the files in a named form changes no count, group, condition or total" (
+  seed: u16,
+  count: CaseCount,
+  faults: Faults,
+  sign_offs: SignOffs,
+  style: Style,
+) with scenarios {
+  set_time_limit(120s)
+  run = planted(seed, count.size, faults, sign_offs)
+  scenarios.run(main.main, autostart: false, () => {
+    expect findings_of(Trial { ..run, style }) == findings_of(run)
+  })
+}
+
+fn plain_or_exported() -> Style {
+  each(Style {}, Style { has_commas: true, sign: :pound, dates: :dmy })
+}
+
 // The rest make sure that the recount really meets each kind of thing that it's meant to check.
 test "each kind of condition is found and recounted" with scenarios {
   trigger = each(Trigger.all)
-  run = planted(1, 200, [Fault { triggers: [trigger], effect: :higher }], [])
+  var run = planted(1, 200, [Fault { triggers: [trigger], effect: :higher }], [])
+  run.style = plain_or_exported()
   scenarios.run(main.main, autostart: false, () => {
     expect recount.check(run) == ["fee is higher by 5 when {trigger.term}"]
   })
@@ -197,7 +235,8 @@ test "each kind of condition is found and recounted" with scenarios {
 
 test "each kind of group is found and recounted" with scenarios {
   effect = each(Effect.all)
-  run = planted(1, 120, [Fault { triggers: [:word], effect }], [])
+  var run = planted(1, 120, [Fault { triggers: [:word], effect }], [])
+  run.style = plain_or_exported()
   scenarios.run(main.main, autostart: false, () => {
     expect recount.check(run) == ["{effect.group} when kind is \"farm\""]
   })

@@ -70,7 +70,8 @@ fn Recount.check_list(edit self, rows: [List<Text>]) {
     row = rows.first_where(row => row[0] == "{each.id}" and row[1] == each.field)
       else panic("{each} isn't listed")
     change = each.amount.map(analyst.plain) else analyst.shift(each.was, each.now) else ""
-    expect row[2..5] == [each.was, each.now, change]
+    (was, now) = @trial.written(each)
+    expect row[2..5] == [defused(was), defused(now), change]
     if each.approval is not none {
       expect row[5..] == ["approved", "", ""]
       continue
@@ -81,6 +82,11 @@ fn Recount.check_list(edit self, rows: [List<Text>]) {
     expect @trial.is_in(each, row[7])
     @mismatches.push(Mismatch { difference: each, group: row[7], rank })
   }
+}
+
+// A spreadsheet would run a cell such as -EUR5 as a formula, but not -5 or -£5.
+fn defused(cell: Str) -> Text {
+  if cell.starts_with("-EUR") { "'{cell}" } else { cell }
 }
 
 fn Recount.pattern_count(self) -> Int { @mismatches.map(each => each.rank).max() else 0 }
@@ -242,15 +248,16 @@ fn shown(cell: Str) -> Text {
   if cell.is_empty() { "(blank)" } else { cell }
 }
 
-fn answer(cells: List<Text>?, field: Size?) -> Text {
+fn Recount.answer(self, cells: List<Text>?, field: Size?, turn: Int) -> Text {
   given = cells else return "(missing)"
-  if field is some(at) { shown(given[at]) } else { "(given)" }
+  if field is some(at) { shown(@trial.style.written(given[at], turn)) } else { "(given)" }
 }
 
 fn Recount.sample_row(self, id: Int, field: Size?, named: [Size]) -> Text {
   case = @trial.cases[id]
-  cells = named.map(input => shown(case.inputs[input])).join(" ")
-  "{@verdicts[id].name} {id} {answer(case.before, field)} {answer(case.after, field)} {cells}"
+  cells = named.map(input => shown(@trial.style.written(case.inputs[input], id))).join(" ")
+  answers = "{@answer(case.before, field, id)} {@answer(case.after, field, id + 1)}"
+  "{@verdicts[id].name} {id} {answers} {cells}"
 }
 
 fn Recount.other_inputs(self, sample: Int, similar: Int, named: [Size]) -> Text {
@@ -268,7 +275,8 @@ fn Recount.check_unexplained(edit self) {
     each = mismatch.difference
     if each.field.is_empty() { return "{each.id} {@trial.cases[each.id].lack()}" }
     change = each.amount.map(signed) else analyst.shift(each.was, each.now) else "text"
-    "{each.id} {each.field} {shown(each.was)} {shown(each.now)} {change}"
+    (was, now) = @trial.written(each)
+    "{each.id} {each.field} {shown(was)} {shown(now)} {change}"
   })
 
   @expect_table("UNEXPLAINED", "case field old new difference", rows)

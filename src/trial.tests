@@ -2,6 +2,7 @@
 // nothing of the program's. A case's id is its position, and amounts are in thousandths.
 import server/scenarios { write_file }
 import ./analyst
+import ./office { Style }
 
 pub const inputs: List<Text> = ["kind", "sites", "area", "filed"]
 pub const fields: List<Text> = ["fee", "tax", "status", "due"]
@@ -13,6 +14,7 @@ pub data Trial {
   cases: List<Case>,
   approvals: List<Approval>,
   file_sizes: List<Size> = [],  // how many approvals each file but the last may have
+  style: Style = Style {},      // how the files write the plain cells that are kept here
   max_terms: Int = 3,
   min_cases: Int = 3,
   min_share: Int = 50,
@@ -31,17 +33,20 @@ pub data Difference {
 
 pub type Verdict = agrees | approved | disagrees
 
-// The new system's rows and columns are in another order than the old system's.
+// The new system's rows and columns are in another order than the old system's, and its cells
+// are a turn ahead in their style.
 pub fn Trial.write_files(self) {
   var cases = "id,{inputs.join(",")}\n", before = "id,{fields.join(",")}\n"
   for id, case in @cases {
-    cases.add("{id},{case.inputs.join(",")}\n")
-    if case.before is some(cells) { before.add("{id},{cells.join(",")}\n") }
+    cases.add("{id},{@exported(case.inputs, id).join(",")}\n")
+    if case.before is some(cells) { before.add("{id},{@exported(cells, id).join(",")}\n") }
   }
 
   var after = "{fields.reversed().join(",")},id\n"
   for id, case in reverse @cases {
-    if case.after is some(cells) { after.add("{cells.reversed().join(", ")}, {id}\n") }
+    if case.after is some(cells) {
+      after.add("{@exported(cells.reversed(), id + 1, " ").join(",")}, {id}\n")
+    }
   }
 
   write_file("cases", cases)
@@ -50,17 +55,30 @@ pub fn Trial.write_files(self) {
   var unwritten = @approvals
   for at, size in @file_sizes + [@approvals.size] {
     rest = unwritten.split_off(min(size, unwritten.size))
-    write_file("ok{at}", approvals_file(unwritten, at))
+    write_file("ok{at}", @approvals_file(unwritten, at))
     unwritten = rest
   }
 }
 
+fn Trial.exported(self, cells: [Text], turn: Int, margin: Str = "") -> List<Text> {
+  cells.map(cell => {
+    text = margin + @style.written(cell, turn)
+    if text.has(',') { "\"{text}\"" } else { text }
+  })
+}
+
+// Returns the old and the new cell as their files have them.
+pub fn Trial.written(self, difference: Difference) -> (Text, Text) {
+  (@style.written(difference.was, difference.id), @style.written(difference.now, difference.id + 1))
+}
+
 // Each file begins with another of the columns, `first`.
-fn approvals_file(approvals: [Approval], first: Size) -> Text {
+fn Trial.approvals_file(self, approvals: [Approval], first: Size) -> Text {
   var rows: List<List<Text>> = [["reason", "case", "amount", "field"]]
-  for each in approvals {
+  for turn, each in approvals {
     case = each.case.map(id => "{id}") else ""
-    rows.push([each.reason, case, analyst.plain(each.amount), each.field])
+    amount = @exported([analyst.plain(each.amount)], turn + 1)[0]
+    rows.push([each.reason, case, amount, each.field])
   }
 
   rows.map(row => (row[first % 4..] + row[..first % 4]).join(",") + "\n").join("")
@@ -69,7 +87,7 @@ fn approvals_file(approvals: [Approval], first: Size) -> Text {
 pub fn Trial.arguments(self) -> Text {
   limits = "--max-terms {@max_terms} --min-cases {@min_cases} --min-share {@min_share}"
   approved = List.filled_by(@file_sizes.size + 1, at => "--approved ok{at}").join(" ")
-  "cases old new {approved} {limits} --samples {@samples}"
+  "cases old new {approved} {limits} --samples {@samples}{@style.arguments()}"
 }
 
 // Of two rows that approve the same thing, the later one counts.
