@@ -43,6 +43,17 @@ pub fn read(files: [Sheet], format: Format) -> Approvals {
 }
 
 fn Approvals.add_rows(edit self, sheet: Sheet, format: Format) {
+  claim every scope, _ in old @reasons { @reasons.has(scope) }
+  claim if succeeds {
+    every row in sheet.rows {
+      any scope, _ in @reasons { states(sheet, row, format, scope) }
+    }
+  }
+
+  claim every scope, _ in @reasons {
+    (old @reasons).has(scope) or any row in sheet.rows { states(sheet, row, format, scope) }
+  }
+
   // If a misspelled "case" were skipped, its approvals would apply to every case.
   if sheet.columns.first_where(column => not known_columns.has(column)) is some(unknown) {
     fail sheet.error("column \"{unknown}\" isn't one of {known_columns.join(", ")}")

@@ -28,6 +28,9 @@ pub spec fn Format.reads_as(self, text: Str, amount: Amount) -> Bool {
 }
 
 pub fn Format.number(self, text: Str) -> Number? {
+  // No format changes what a plain number means.
+  claim if amounts.read(text) is some(plain) { result == plain }
+
   if amounts.read(text) is some(plain) { return plain }
   bare = @without_currency(text) else text
   amounts.read(@without_commas(bare) else bare)
@@ -61,6 +64,8 @@ pub fn bare_number(text: Str) -> Text {
 }
 
 pub fn Format.date(self, text: Str) -> time.Date? {
+  claim if time.Date.parse(text) is some(plain) { result == plain }
+
   if time.Date.parse(text) is some(plain) { return plain }
   order = try @date_order
   [first, second, year] = text.split('/').list() else return none
