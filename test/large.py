@@ -1,5 +1,8 @@
 #!/usr/bin/env python3
-"""Runs the built program on 100,000 cases, and recounts its patterns from the files."""
+"""Runs the built program on 100,000 cases, and recounts its patterns from the files.
+
+Then it rewrites them as an office would export them, and expects the same findings.
+"""
 import csv
 import decimal
 import os
@@ -66,3 +69,22 @@ for headline, stated in patterns:
 rows = csv.DictReader(run("--list").splitlines())
 listed = [(row["case"], row["field"]) for row in rows if row["status"] != "approved"]
 assert sorted(listed) == sorted(mismatches)
+
+
+def exported(column, cell):
+    if column == "filed":
+        return "/".join(reversed(cell.split("-")))
+    return f"£{decimal.Decimal(cell):,}" if column in ["turnover", "fee", "levy"] else cell
+
+
+def findings(*options):
+    return run("--samples", "0", *options).partition("UNEXPLAINED")[0]
+
+
+plain = findings()
+for name, table in [("cases.csv", cases), ("old.csv", old), ("new.csv", new)]:
+    with open(name, "w", newline="", encoding="utf-8") as file:
+        writer = csv.writer(file)
+        writer.writerow(next(iter(table.values())))
+        writer.writerows([exported(*entry) for entry in row.items()] for row in table.values())
+assert findings("--thousands", "--currency", "£", "--dates", "dmy") == plain
