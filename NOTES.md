@@ -1,7 +1,8 @@
 # Notes
 
 ## Open questions about the spec
-None.
+- **Should a group's name drop a number's trailing zeros?** Here it keeps them if all of its cells have them, as in `changes from "1200.00" to "n/a"`. So rewriting every `1200` as `£1,200.00` adds `.00` to that name, though the group has the same mismatches. The alternative is always to write `1200`, which would rename such groups in runs that name no format.
+- **Should a second `--currency` or `--dates` be refused?** Here only the last counts, as with `--key`. Cells in the other form stay text, and are compared as written.
 
 ## Rules that must always hold
 1. A case is only said to agree if both systems answered it, and gave the same value in every compared field.

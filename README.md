@@ -55,11 +55,12 @@ On four cores, 200,000 cases with 5 inputs took about 4 seconds and 500 MB. With
 ## What's proved
 The proofs start from the files' rows and columns, once the CSV has been split, and stop at the figures that are about to be printed.
 - Each case appears once, with its own inputs and the answers of its own id, each under the right field. An answer is missing just when that system has no row for the id.
-- Every result column is compared once, unless it's ignored. Files that can be paired beyond doubt are accepted, and any others are refused.
+- Every result column is compared once, unless `--ignore` names it, and then it's on the list of results that weren't compared. `--ignore-input` drops no result. Files that can be paired beyond doubt are accepted, and any others are refused.
+- A cell of a `--text` column is blank or text, and two such results agree just if they're written the same, apart from the spaces around them. In other columns, a number in the plain form means the same under every format.
 - A case agrees just when both systems answered it with equal values in every compared field. Each field that differs is a difference of its own, and none is made up. A missing result names the right system.
-- If the approvals are accepted, they're just those that the rows state, and one applies to every case only if its row names none.
+- If the approvals are accepted, they're just those that the rows of all their files state, and one applies to every case only if its row names none.
 - A difference is set aside just when an approval names its field and exact amount, for that case or for all. A missing result is never excused.
-- Each mismatch is in just one group, whose field, direction and size are true of it. No group or pattern mixes higher numbers with lower, or later dates with earlier. Text has no direction or amount, even if it looks like `1,200` or `£5`. Totals add up higher and lower amounts separately, and a field's totals take all of its mismatches and no others.
+- Each mismatch is in just one group, whose field, direction and size are true of it. No group or pattern mixes higher numbers with lower, or later dates with earlier. Text has no direction or amount, and that includes `1,200` or `£5` if no option names its form. Totals add up higher and lower amounts separately, and a field's totals take all of its mismatches and no others.
 - The summary's counts of cases and mismatches are exact, and add up. So is the count of cases on each line of approvals, and every approval is on a line. An approval is listed as unused just when no difference was credited to it.
 - A pattern's counts of agreeing, disagreeing and approved cases are exact for its condition.
 - Each mismatch is in just one pattern or is unexplained, and it's unexplained only if none of the conditions found for its group describes it. A pattern takes only mismatches of its own group that meet its condition, and none ranks above one that explains more.
@@ -67,13 +68,14 @@ The proofs start from the files' rows and columns, once the CSV has been split, 
 - If any case agreed, every sample has a similar case that really agreed. Otherwise it has one that differs only as approved, if there is one. A row of samples is labeled "agrees" just when its case did.
 
 ## What's only tested
-- Splitting the CSV, and reading a cell as a number, a date or text. The proofs take a cell's value from the program's own reader.
+- Splitting the CSV, and reading a cell as a number, a date or text. The proofs take a cell's value from the program's own reader. Every short run of digits, commas and signs is tried against a plain model of the forms.
+- That rewriting numbers and dates in a named form changes no count, group, condition or total. Generated runs and 100,000 cases are compared before and after. Which signs and orders are refused is only tested too.
 - Which approval files are refused, and which reason goes with each approval.
 - Which cases meet a term, since the proofs use the program's own test for that. Every wording of a term is tried against an independent reading of its words.
-- That each step is handed the right input, that the proved figures are printed in the right places and words, and the exit code. Generated runs have every line of the report and every row of the list recounted by a plain model. They include dates, blanks, decimals, percentages, changes of text and of dates, approvals for one case and results that either system lacks. A script recounts the patterns in 100,000 cases.
+- That each step is handed the right input, that the proved figures are printed in the right places and words, and the exit code. Generated runs have every line of the report and every row of the list recounted by a plain model. They include dates, blanks, decimals, percentages, changes of text and of dates, exported forms, approvals for one case or in several files, and results that either system lacks. Others draw the columns and what's ignored, and check that each result is compared or named. A script recounts the patterns in 100,000 cases.
 - That a value with quotes or unseen characters can be read back from the report just as it was written.
 - That the search finds planted faults, even beside patchy ones or in a plan that tries every combination, keeps to the options' limits and leaves random errors unexplained.
-- Which size a mismatch is grouped under, how ties are ranked, that no sample is repeated, and which agreeing case is the most similar.
+- Which size a mismatch is grouped under, how a group's name spells a number or a date, how ties are ranked, that no sample is repeated, and which agreeing case is the most similar.
 
 ## What's checked as it runs
 The proofs cover runs that finish. An index out of range, a total that overflows or a failed lookup would stop the program with code 101, before it prints anything.
