@@ -1,12 +1,12 @@
 # Notes
 
 ## Open questions about the spec
-- **Should a group's name drop a number's trailing zeros?** Here it keeps them if all of its cells have them, as in `changes from "1200.00" to "n/a"`. So rewriting every `1200` as `£1,200.00` adds `.00` to that name, though the group has the same mismatches. The alternative is always to write `1200`, which would rename such groups in runs that name no format.
-- **Should a second `--currency` or `--dates` be refused?** Here only the last counts, as with `--key`. Cells in the other form stay text, and are compared as written.
+- **Are the same terms in another order the same condition?** Here they aren't, since the report keeps their order and gives each a line. So the later row doesn't replace the earlier one's reason, and is listed as unused.
+- **Should quoted text with spaces at its ends be refused?** Here it's read as a cell would be, so `type is " renewal"` means `type is "renewal"`. Taken literally it could match no cell, and with "is not" it would match them all.
 
 ## Rules that must always hold
 1. A case is only said to agree if both systems answered it, and gave the same value in every compared field.
-2. An approved difference excuses only its named field and amount.
+2. An approval excuses only its own field and exact amount, in cases that meet its condition.
 3. Every pattern states exactly how many agreeing and disagreeing cases it covers.
 4. Each remaining mismatch is assigned to one pattern, which describes it, or is listed as unexplained.
 5. Opposite errors never cancel out: not within a case, a group, a pattern or a total.
@@ -14,6 +14,8 @@
 7. Every result column is either compared or named in the report as not compared.
 8. Two cells of a `--text` column agree only if they're written the same.
 9. Rewriting numbers or dates in a form that the options name changes no count, group, condition or total.
+10. A condition copied from a pattern applies to exactly the cases that the pattern covers.
+11. Each approved difference is counted on exactly one line.
 
 ## Other rules
 - An approved amount is exact, and signed as new minus old. With +5 approved, differences of +4, +12 and -5 all remain, at their full size. Two approvals never add up.
@@ -32,8 +34,15 @@
 - The id is neither an input nor a result, so `--ignore`, `--ignore-input` and `--text` do nothing to it.
 - If `--key`, `--currency` or `--dates` is given twice, only the last counts.
 - Empty rows, and empty columns with no name, are skipped.
-- Approvals with the same field, amount and reason share a line of the report. Each one that excused nothing is also listed as unused, which doesn't change the exit code. If two rows approve the same thing, even in different files, the later reason is shown.
-- If an approval for one case and one for every case both fit, the case is counted beside its own.
+- A percentage is a share of the old value without its sign. A rate is multiplied by its input, and doesn't apply where that isn't a number. Both are rounded to the nearest 0.01, with halves away from zero.
+- An approval with both a case and a condition needs both to fit.
+- Rows that repeat a field, amount, case and condition, even in different files, are one approval, in the first's place, with the last's reason. Their numbers are compared by value.
+- If several approvals excuse a difference, one is credited: first those that name the case, then those with a condition, then the rest, and within each the earliest row. `--list` gives its reason.
+- Approvals with the same field, amount, condition and reason share a line of the report. Each one that was never credited is also listed as unused, which doesn't change the exit code. The column `when` appears only if some approval has a condition.
+- For each line with a condition, percentage or rate, APPROVED BUT UNCHANGED counts the cases where it applies and its amount isn't 0, yet both systems gave the same number. A case counts once on a line, but may be on several. A result that isn't compared, or is `--text`, has no such cases.
+- An approval is refused if its condition can't be read in exactly one way; if a condition or a rate names anything but an input, or an ignored one; for a rate, or a test of numbers or dates, on a `--text` input; for quoted text that its input would read as a number, a date or a blank; and if a percentage or a rate needs over four decimal places.
+- A condition's words, capitals and spaces must be just as the report has them, with no leading "when". "whatever the inputs" isn't a condition. An input whose name has a line break or another control character may also be named as a pattern prints it.
+- If inputs are named so that a pattern's own condition can be read in two ways, as with `a`, `b` and `a is 1 and b`, it's refused like any other.
 - An exact amount, a percentage, a number of days or a change of text gets its own group if at least 3 mismatches have it, and at least 1 in 20 of those in its field. A percentage is in steps of 0.1, and has to fit to within 0.01. A difference in whole cents joins a common percentage that would round to it, even if another is nearer.
 - A change between text and a number or a date is grouped by that value, however it's written. The group's name has a plain form, as in `changes from "1200.00" to "n/a"`. It keeps the number's digits if all of its cells have the same, and otherwise has the shortest form, `1200`.
 - A pattern belongs to one group, so a fault that causes errors of several sizes can appear as several patterns with the same condition.
