@@ -1,14 +1,17 @@
 // Lists every difference as CSV, with what became of it, for a spreadsheet.
 import csv
 import ./amounts
+import ./approvals { Approvals }
 import ./differences { Difference }
 import ./findings { Findings }
 import ./groups { Mismatch }
 import ./study { Case, Study }
 
-pub fn text(compared: Study, found: Findings) -> Text {
+pub fn text(compared: Study, approved: Approvals, found: Findings) -> Text {
   var out = csv.Writer.for_people(',', line_ending: :lf)
-  out.write_row(["case", "field", "old", "new", "difference", "status", "pattern", "group"])
+  out.write_row([
+    "case", "field", "old", "new", "difference", "status", "pattern", "group", "reason",
+  ])
   for at, pattern in found.patterns {
     for mismatch in pattern.mismatches {
       out.write_row(mismatch_row(compared, mismatch, "explained", "{at + 1}"))
@@ -21,7 +24,8 @@ pub fn text(compared: Study, found: Findings) -> Text {
 
   for case in compared.cases {
     for difference in case.approved {
-      out.write_row(facts(case, difference) + ["approved", "", ""])
+      scope = approved.find(case.pair.id, difference) else panic("it was approved")
+      out.write_row(facts(case, difference) + ["approved", "", "", approved.reasons[scope]])
     }
   }
 
@@ -30,7 +34,7 @@ pub fn text(compared: Study, found: Findings) -> Text {
 
 fn mismatch_row(compared: Study, mismatch: Mismatch, status: Text, rank: Text) -> List<Text> {
   facts(compared.cases[mismatch.case], mismatch.difference)
-    + [status, rank, mismatch.symptom.describe()]
+    + [status, rank, mismatch.symptom.describe(), ""]
 }
 
 fn facts(case: Case, difference: Difference) -> List<Text> {

@@ -120,7 +120,7 @@ fn main() -> u8 {
 
   found = findings.assign(compared, mismatches, search.propose(compared, mismatches, limits))
   output = if options.list {
-    listing.text(compared, found)
+    listing.text(compared, approved, found)
   } else {
     report.text(compared, approved, mismatches, found, options.samples)
   }

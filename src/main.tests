@@ -173,15 +173,15 @@ test "--list has a row for each difference, and no cell that a spreadsheet would
   cases = "id,kind\na,x\nb,x\nc,x\nd,y\ne,y\nf,y\ng,y"
   before = "id,fee\na,9\nb,9\nc,9\nd,9\ne,9\nf,9\ng,9"
   with_files(cases, before, "id,fee\na,7.50\nb,7.50\nc,7.50\nd,10\ne,=1+1\nf,9", () => {
-    write_file("ok", "field,amount\nfee,1")
+    write_file("ok", "field,amount,reason\nfee,1,=New rate")
     expected = """
-      case,field,old,new,difference,status,pattern,group
-      a,fee,9,7.50,-1.5,explained,1,fee is lower by 1.50
-      b,fee,9,7.50,-1.5,explained,1,fee is lower by 1.50
-      c,fee,9,7.50,-1.5,explained,1,fee is lower by 1.50
-      e,fee,9,'=1+1,,unexplained,,fee has assorted changes of text
-      g,,,,,unexplained,,no result from the new system
-      d,fee,9,10,1,approved,,
+      case,field,old,new,difference,status,pattern,group,reason
+      a,fee,9,7.50,-1.5,explained,1,fee is lower by 1.50,
+      b,fee,9,7.50,-1.5,explained,1,fee is lower by 1.50,
+      c,fee,9,7.50,-1.5,explained,1,fee is lower by 1.50,
+      e,fee,9,'=1+1,,unexplained,,fee has assorted changes of text,
+      g,,,,,unexplained,,no result from the new system,
+      d,fee,9,10,1,approved,,,'=New rate
 
       """
     result = run_command("cases old new --approved ok --list")
@@ -338,8 +338,8 @@ test "--text is about the results, and not the columns of the approvals" with sc
   with_files("id\na", "id,fee,amount\na,1,1", "id,fee,amount\na,2,2", () => {
     write_file("ok", "field,amount\nfee,1\namount,1")
     expect run_command("cases old new --approved ok --text amount --list").stdout.ends_with("""
-      a,amount,1,2,,unexplained,,amount has assorted changes of text
-      a,fee,1,2,1,approved,,
+      a,amount,1,2,,unexplained,,amount has assorted changes of text,
+      a,fee,1,2,1,approved,,,
 
       """)
   })

@@ -72,14 +72,15 @@ fn Recount.check_list(edit self, rows: [List<Text>]) {
     change = each.amount.map(analyst.plain) else analyst.shift(each.was, each.now) else ""
     (was, now) = @trial.written(each)
     expect row[2..5] == [defused(was), defused(now), change]
-    if each.approval is not none {
-      expect row[5..] == ["approved", "", ""]
+    if each.approval is some(credited) {
+      expect row[5..] == ["approved", "", "", credited.reason]
       continue
     }
 
     rank = row[6].to_int() else 0
     expect row[5] == if rank == 0 { "unexplained" } else { "explained" }
     expect @trial.is_in(each, row[7])
+    expect row[8..] == [""]
     @mismatches.push(Mismatch { difference: each, group: row[7], rank })
   }
 }
