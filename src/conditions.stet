@@ -51,8 +51,11 @@ pub fn Relation.holds(self, point: i128, mark: i128) -> Bool {
 
 // `inputs` has the names of the input fields.
 pub fn Condition.describe(self, inputs: [Text]) -> Text {
-  if @terms.is_empty() { return "whatever the inputs" }
-  "when " + @terms.map(term => "{inputs[term.input]} {term.test.describe()}").join(" and ")
+  if @terms.is_empty() { "whatever the inputs" } else { "when {@words(inputs)}" }
+}
+
+pub fn Condition.words(self, inputs: [Text]) -> Text {
+  @terms.map(term => "{inputs[term.input]} {term.test.describe()}").join(" and ")
 }
 
 fn Test.describe(self) -> Text {
@@ -61,6 +64,30 @@ fn Test.describe(self) -> Text {
     :differs(value) => "is not {value_text(value)}"
     :on_scale(scale, relation, mark) => wording(scale, relation).replace("#", scale.label(mark))
   }
+}
+
+// Undoes `describe`, except for quoted text, whose meaning depends on its input. A whole range, as
+// in "is on Monday to Sunday", fits two wordings, but both pass every date.
+pub fn Test.read(words: Str) -> Test? {
+  if value_after("is not ", words) is some(value) { return :differs(value) }
+  if value_after("is ", words) is some(value) { return :equals(value) }
+  if value_after("is on ", words) is some(:date(date)) { return :equals(:date(date)) }
+  for scale in Scale.all {
+    for relation in Relation.all {
+      if label_in(words, wording(scale, relation)) is some(label)
+          and scale.mark(label) is some(mark) {
+        return :on_scale(scale, relation, mark)
+      }
+    }
+  }
+
+  none
+}
+
+// Returns what the words have in place of the template's #.
+fn label_in(words: Str, template: Str) -> Str? {
+  (before, some(after)) = template.cut('#') else panic("every wording has a mark")
+  (try words.strip_prefix(before)).strip_suffix(after)
 }
 
 table wording(scale: Scale, relation: Relation) -> Str {
@@ -98,6 +125,16 @@ fn Scale.label(self, mark: i128) -> Text {
   }
 }
 
+fn Scale.mark(self, label: Str) -> i128? {
+  match self {
+    :number => try amounts.read(label)
+    :date => i128((try time.Date.parse(label)).day_number())
+    :month => i128((try time.month_names.find_where(name => name == label)) + 1)
+    :weekday => i128((try weekday_names.find_where(name => name == label)) + 1)
+    :day => if label.parse_digits(10) is some(day) and 1 <= day <= 31 { i128(day) } else { none }
+  }
+}
+
 // Text is quoted, so that a value such as "blank" or "a and b" can't pass for the wording.
 fn value_text(value: Value) -> Text {
   match value {
@@ -106,4 +143,11 @@ fn value_text(value: Value) -> Text {
     :date(date) => "{date}"
     :text(text) => quoting.quoted(text)
   }
+}
+
+fn value_after(prefix: Str, words: Str) -> Value? {
+  text = try words.strip_prefix(prefix)
+  if text == "blank" { return :blank }
+  if amounts.read(text) is some(number) { return :number(number) }
+  :date(try time.Date.parse(text))
 }

@@ -277,6 +277,6 @@ fn cells_by_id(
   found
 }
 
-fn Choices.cell(self, column: Text, written: Str) -> Cell {
+pub fn Choices.cell(self, column: Text, written: Str) -> Cell {
   if @text.has(column) { Cell.literal(written) } else { Cell(written, @format) }
 }
