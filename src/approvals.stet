@@ -1,30 +1,40 @@
 // The differences that someone has signed off.
-import ./amounts { Amount }
+import ./clauses
+import ./conditions { Condition }
 import ./differences { Difference }
-import ./formats { Format }
+import ./pairing { Choices, Pair }
+import ./rules { Rule }
 import ./sheets { Row, Sheet }
 
 // What an approval excuses. With no case, it applies to every case.
-pub data Scope { field: Text, amount: Amount, case: Text? }
-pub data Approvals { reasons: Map<Scope, Text> = Map() }
+pub data Scope { rule: Rule, case: Text? }
 
-const known_columns: List<Text> = ["field", "amount", "case", "reason"]
+// In the order of each approval's first row.
+type Reasons = Map<Scope, Text>
+
+// There may be an approval for every case, so they can't all be tried on each difference. A plain
+// one is looked up by its amount, and `policies` has the positions of the rest, by their case.
+pub type Approvals { pub readonly reasons: Reasons, policies: Map<Text?, List<Size>> }
+
+const known_columns: List<Text> = ["field", "amount", "case", "reason", "when"]
 
 // The row approves just this. It's for every case only if it names none.
-spec fn states(sheet: Sheet, row: Row, format: Format, scope: Scope) -> Bool {
-  scope.field == sheet.entry(row, "field")
-    and format.reads_as(sheet.entry(row, "amount"), scope.amount)
+spec fn states(sheet: Sheet, row: Row, inputs: [Text], chosen: Choices, scope: Scope) -> Bool {
+  scope.rule.field == sheet.entry(row, "field")
+    and chosen.format.reads_as(sheet.entry(row, "amount"), scope.rule.amount)
+    and clauses.read(sheet.entry(row, "when"), inputs, chosen) returns condition
+    and scope.rule.condition == condition
     and (scope.case else "") == sheet.entry(row, "case")
     and scope.case != ""
 }
 
-// Reads the files as if their rows were in one.
-pub fn read(files: [Sheet], format: Format) -> Approvals {
+// Reads the files as if their rows were in one. `inputs` has the names of the input fields.
+pub fn read(files: [Sheet], inputs: [Text], chosen: Choices) -> Approvals {
   // No approval is made up, widened or lost.
   claim if succeeds {
     every scope, _ in result.reasons {
       any sheet in files {
-        any row in sheet.rows { states(sheet, row, format, scope) }
+        any row in sheet.rows { states(sheet, row, inputs, chosen, scope) }
       }
     }
   }
@@ -32,26 +42,36 @@ pub fn read(files: [Sheet], format: Format) -> Approvals {
   claim if succeeds {
     every sheet in files {
       every row in sheet.rows {
-        any scope, _ in result.reasons { states(sheet, row, format, scope) }
+        any scope, _ in result.reasons { states(sheet, row, inputs, chosen, scope) }
       }
     }
   }
 
-  var approvals = Approvals {}
-  for sheet in files { approvals.add_rows(sheet, format) }
-  approvals
+  var reasons = Reasons()
+  for sheet in files { add_rows(edit reasons, sheet, inputs, chosen) }
+  Approvals { policies: policies_by_case(reasons), reasons }
 }
 
-fn Approvals.add_rows(edit self, sheet: Sheet, format: Format) {
-  claim every scope, _ in old @reasons { @reasons.has(scope) }
+fn policies_by_case(reasons: Reasons) -> Map<Text?, List<Size>> {
+  var policies = Map<Text?, List<Size>>()
+  for at in 0..reasons.size {
+    scope = reasons.key_at(at)
+    if scope.rule.is_policy() { policies.get_or_insert(scope.case, []).push(at) }
+  }
+
+  policies
+}
+
+fn add_rows(edit reasons: Reasons, sheet: Sheet, inputs: [Text], chosen: Choices) {
+  claim every scope, _ in old reasons { reasons.has(scope) }
   claim if succeeds {
     every row in sheet.rows {
-      any scope, _ in @reasons { states(sheet, row, format, scope) }
+      any scope, _ in reasons { states(sheet, row, inputs, chosen, scope) }
     }
   }
 
-  claim every scope, _ in @reasons {
-    (old @reasons).has(scope) or any row in sheet.rows { states(sheet, row, format, scope) }
+  claim every scope, _ in reasons {
+    (old reasons).has(scope) or any row in sheet.rows { states(sheet, row, inputs, chosen, scope) }
   }
 
   // If a misspelled "case" were skipped, its approvals would apply to every case.
@@ -62,14 +82,19 @@ fn Approvals.add_rows(edit self, sheet: Sheet, format: Format) {
   field_at = sheet.position("field")
   amount_at = sheet.position("amount")
   case_at = sheet.find_column("case")
+  when_at = sheet.find_column("when")
   reason_at = sheet.find_column("reason")
   for row in sheet.rows {
     field = row.cells[field_at].trim()
     if field.is_empty() { fail sheet.error_at(row, "the approval names no field") }
-    amount = format.number(row.cells[amount_at].trim())
+    amount = chosen.format.number(row.cells[amount_at].trim())
       else fail sheet.error_at(row, "the amount must be a number, such as +5 or -0.01")
-    scope = Scope { field, amount, case: optional_cell(row, case_at) }
-    @reasons[scope] = optional_cell(row, reason_at) else ""
+    condition = clauses.read(optional_cell(row, when_at) else "", inputs, chosen) catch e {
+      fail sheet.error_at(row, e.message)
+    }
+
+    scope = Scope { rule: Rule { field, amount, condition }, case: optional_cell(row, case_at) }
+    reasons[scope] = optional_cell(row, reason_at) else ""
   }
 }
 
@@ -78,36 +103,53 @@ fn optional_cell(row: Row, position: Size?) -> Text? {
   if text.is_empty() { none } else { text }
 }
 
-// This is the approval that excuses the difference. One that names the case comes first.
-pub spec fn Approvals.credits(self, scope: Scope, case: Text, difference: Difference) -> Bool {
-  @reasons.has(scope)
-    and difference.field == scope.field
-    and difference.change == :amount(scope.amount)
-    and (scope.case == case or (scope.case is none and not @reasons.has(Scope { ..scope, case })))
+// The approval has this very field and amount, and its case and its condition both fit.
+pub spec fn Scope.names(self, pair: Pair, difference: Difference) -> Bool {
+  (@case is none or @case == pair.id) and @rule.names(pair.inputs, difference)
 }
 
-pub fn Approvals.find(self, case: Text, difference: Difference) -> Scope? {
-  claim every scope: Scope { (result == scope) == @credits(scope, case, difference) }
-
-  field = try difference.field
-  :amount(amount) = difference.change else return none
-  for_this_case = Scope { field, amount, case }
-  if @reasons.has(for_this_case) { return for_this_case }
-  for_every_case = Scope { field, amount, case: none }
-  if @reasons.has(for_every_case) { for_every_case } else { none }
+// The lowest tier is credited first.
+fn Scope.tier(self) -> Int {
+  if @case is not none { 0 } else if not @rule.condition.terms.is_empty() { 1 } else { 2 }
 }
 
-// Some approval has this very field and amount, and isn't for another case.
-pub spec fn Approvals.names(self, case: Str, difference: Difference) -> Bool {
-  any scope, _ in @reasons {
-    difference.field == scope.field
-      and difference.change == :amount(scope.amount)
-      and (scope.case is none or scope.case == case)
+// Of the approvals that excuse the difference, this is the earliest in the lowest tier.
+pub spec fn Approvals.credits(self, scope: Scope, pair: Pair, difference: Difference) -> Bool {
+  place = @reasons.position(scope) else return false
+  scope.names(pair, difference) and every at in 0..@reasons.size {
+    if @reasons.key_at(at).names(pair, difference) {
+      (scope.tier(), place) <= (@reasons.key_at(at).tier(), at)
+    }
   }
 }
 
-pub fn Approvals.excuses(self, case: Text, difference: Difference) -> Bool {
-  claim result == @names(case, difference)
+pub fn Approvals.find(self, pair: Pair, difference: Difference) -> Scope? {
+  claim every scope: Scope { (result == scope) == @credits(scope, pair, difference) }
 
-  @find(case, difference) is not none
+  excusing = @excusing(pair.id, pair, difference) + @excusing(none, pair, difference)
+  @reasons.key_at(try excusing.min_by(at => (@reasons.key_at(at).tier(), at)))
+}
+
+// Returns the positions of the approvals that have just this `case`, and excuse the difference.
+fn Approvals.excusing(self, case: Text?, pair: Pair, difference: Difference) -> List<Size> {
+  field = difference.field else return []
+  :amount(amount) = difference.change else return []
+  var found = List<Size>()
+  if @policies.get(case) is some(positions) {
+    found = positions.filter(at => @reasons.key_at(at).rule.excuses(pair.inputs, difference))
+  }
+
+  plain = Rule { field, amount, condition: Condition { terms: [] } }
+  if @reasons.position(Scope { rule: plain, case }) is some(at) { found.push(at) }
+  found
+}
+
+pub spec fn Approvals.names(self, pair: Pair, difference: Difference) -> Bool {
+  any scope, _ in @reasons { scope.names(pair, difference) }
+}
+
+pub fn Approvals.excuses(self, pair: Pair, difference: Difference) -> Bool {
+  claim result == @names(pair, difference)
+
+  @find(pair, difference) is not none
 }

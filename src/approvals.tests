@@ -12,7 +12,7 @@ fn compared(after: Str, approved: Str) -> Case {
 }
 
 fn refusal(text: Str) -> Text {
-  _ = read([sheets.read("ok", text)], Format {}) catch e { return e.message }
+  _ = read([sheets.read("ok", text)], ["sites"], Choices {}) catch e { return e.message }
   "accepted"
 }
 
@@ -42,9 +42,14 @@ test "a blank or a missing result is never excused" {
 
 test "an approval that could be misread is refused" {
   expect refusal("field,amount,case_id\nfee,5,a")
-    == `ok: column "case_id" isn't one of field, amount, case, reason`
+    == `ok: column "case_id" isn't one of field, amount, case, reason, when`
   expect refusal("field\nfee") == `ok: there's no column "amount"`
   expect refusal("field,amount\n,5") == "ok: line 2: the approval names no field"
   expect refusal("field,amount\nfee,{each("", "5%", "any")}")
     == "ok: line 2: the amount must be a number, such as +5 or -0.01"
+}
+
+test "a condition that can't be read is refused, with its file and line" {
+  expect refusal("field,amount,when\nfee,5,sites is 2\nfee,5,fee is 2")
+    == "ok: line 3: a term must begin with an input that isn't ignored: fee is 2"
 }

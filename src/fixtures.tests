@@ -15,8 +15,9 @@ pub fn study_of(
   approved: Str = "field,amount",
   format: Format = Format {},
 ) -> Study {
-  paired = pairing.pair(sheet(cases), sheet(before), sheet(after), pairing.Choices { format })
-  study.compare(paired, approvals.read([sheet(approved)], format))
+  chosen = pairing.Choices { format }
+  paired = pairing.pair(sheet(cases), sheet(before), sheet(after), chosen)
+  study.compare(paired, approvals.read([sheet(approved)], paired.inputs, chosen))
 }
 
 fn sheet(text: Str) -> sheets.Sheet { sheets.read("a test's file", text) }

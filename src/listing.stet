@@ -24,7 +24,7 @@ pub fn text(compared: Study, approved: Approvals, found: Findings) -> Text {
 
   for case in compared.cases {
     for difference in case.approved {
-      scope = approved.find(case.pair.id, difference) else panic("it was approved")
+      scope = approved.find(case.pair, difference) else panic("it was approved")
       out.write_row(facts(case, difference) + ["approved", "", "", approved.reasons[scope]])
     }
   }

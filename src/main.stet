@@ -9,7 +9,7 @@ import ./findings
 import ./formats { Currency, DateOrder, Format }
 import ./groups
 import ./listing
-import ./pairing
+import ./pairing { Choices }
 import ./quoting
 import ./report
 import ./search
@@ -21,7 +21,7 @@ data Options {
   cases: cli.File,   // a CSV file with each case's id and input fields
   before: cli.File,  // the old system's results, with an id and result fields
   after: cli.File,   // the new system's results
-  // approved differences, with the columns field, amount, case and reason
+  // approved differences, with the columns field, amount, case, when and reason
   approved: List<cli.File>,
   key: Text?,                      // the column of case ids, if it isn't the first in CASES
   ignore: List<Text>,              // leave out this input or result column
@@ -82,23 +82,25 @@ fn read_sheet(file: cli.File) -> Sheet {
   sheets.read(file.text(), text)
 }
 
-fn read_pairing(options: Options, format: Format) -> pairing.Pairing {
-  cases = read_sheet(options.cases)
-  before = read_sheet(options.before)
-  after = read_sheet(options.after)
-  chosen = pairing.Choices {
+fn read_choices(options: Options) -> Choices {
+  Choices {
     key: options.key,
     ignored: options.ignore,
     ignored_inputs: options.ignore_input,
     text: options.text,
-    format,
+    format: read_format(options),
   }
+}
 
+fn read_pairing(options: Options, chosen: Choices) -> pairing.Pairing {
+  cases = read_sheet(options.cases)
+  before = read_sheet(options.before)
+  after = read_sheet(options.after)
   pairing.pair(cases, before, after, chosen)
 }
 
-fn read_approvals(options: Options, format: Format) -> Approvals {
-  approvals.read(options.approved.map(file => read_sheet(file)), format)
+fn read_approvals(options: Options, inputs: [Text], chosen: Choices) -> Approvals {
+  approvals.read(options.approved.map(file => read_sheet(file)), inputs, chosen)
 }
 
 fn report_error(exit_code: u8, message: Str) -> u8 {
@@ -107,9 +109,12 @@ fn report_error(exit_code: u8, message: Str) -> u8 {
 
 fn main() -> u8 {
   options = cli.read<Options>("oldnew") catch e { return cli.report(e) }
-  format = read_format(options) catch e { return report_error(bad_input, e.message) }
-  approved = read_approvals(options, format) catch e { return report_error(bad_input, e.message) }
-  paired = read_pairing(options, format) catch e { return report_error(bad_input, e.message) }
+  chosen = read_choices(options) catch e { return report_error(bad_input, e.message) }
+  paired = read_pairing(options, chosen) catch e { return report_error(bad_input, e.message) }
+  approved = read_approvals(options, paired.inputs, chosen) catch e {
+    return report_error(bad_input, e.message)
+  }
+
   compared = study.compare(paired, approved)
   mismatches = groups.classify(compared)
   limits = search.Limits {

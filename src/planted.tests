@@ -47,7 +47,7 @@ data Fault { triggers: Triggers, effect: Effect, is_patchy: Bool = false }
 type Triggers = List<Trigger> where it.size <= 2
 
 // An approval is made from one of the run's differences, so that it hits or only just misses.
-data SignOff { aim: Aim, nth: u8, reason: Reason }
+data SignOff { aim: Aim, nth: u8, reason: Reason, when: Triggers = [] }
 type Aim = every_case | its_case | next_case | opposite | other_field
 type Reason = rate | rounding
 
@@ -156,6 +156,7 @@ fn planted(seed: Int, count: Int, faults: [Fault], sign_offs: [SignOff]) -> Tria
       field: aimed_at.field,
       amount,
       case: none,
+      when: sign_off.when.map(trigger => copy trigger.term),
       reason: sign_off.reason.name,
     }
 
@@ -255,6 +256,25 @@ test "each kind of approval is recounted, alone and beside another" with scenari
   var run = planted(1, 40, faults, sign_offs[..each(1, 2)])
   if each(false, true) { run.file_sizes = [1] }
   scenarios.run(main.main, autostart: false, () => { expect recount.check(run).size >= 2 })
+}
+
+test "each kind of condition approves just the cases that meet it" with scenarios {
+  trigger = each(Trigger.all)
+  sign_off = SignOff { aim: :every_case, nth: 0, reason: :rate, when: [trigger] }
+  var run = planted(1, 60, [Fault { triggers: [], effect: :higher, is_patchy: true }], [sign_off])
+  run.style = plain_or_exported()
+  verdicts = List.filled_by(run.cases.size, id => run.verdict(id))
+  expect verdicts.has(:approved) and verdicts.has(:disagrees)
+  scenarios.run(main.main, autostart: false, () => { _ = recount.check(run) })
+}
+
+test "approvals that compete for one change are credited as the model says" (
+  seed: u16,
+  sign_offs: SignOffs,
+) with scenarios {
+  set_time_limit(120s)
+  run = planted(seed, 6, [Fault { triggers: [], effect: :higher, is_patchy: true }], sign_offs)
+  scenarios.run(main.main, autostart: false, () => { _ = recount.check(run) })
 }
 
 test "a case that differs as approved stands in only when none agrees" with scenarios {

@@ -64,11 +64,17 @@ fn read_row(line: Str) -> List<Text> {
   if cell.starts_with("(") { others } else { [copy cell] + others }
 }
 
+fn value_of(pieces: [Piece]) -> Text {
+  joined = pieces.map(piece => piece.text).join("")
+  if joined.is_blank() { "a{joined}z" } else { joined.trim() }
+}
+
+fn csv_cell(value: Str) -> Text { "\"{value.replace(`"`, `""`)}\"" }
+
 // The value is an id, an input, a result and the field of an approval.
 fn check_value(pieces: [Piece]) {
-  joined = pieces.map(piece => piece.text).join("")
-  value = if joined.is_blank() { "a{joined}z" } else { copy joined.trim() }
-  cell = "\"{value.replace(`"`, `""`)}\""
+  value = value_of(pieces)
+  cell = csv_cell(value)
   write_file("cases", "id,kind\n{cell},{cell}\nb,{cell}\nc,{cell}\nd,y\ne,y\nf,y")
   write_file("old", "id,status\n{cell},paid\nb,paid\nc,paid\nd,paid\ne,paid\nf,paid")
   write_file("new", "id,status\n{cell},{cell}\nb,{cell}\nc,{cell}\nd,paid\ne,paid\nf,paid")
@@ -98,4 +104,36 @@ test "each odd character reads back, alone and inside a word" with scenarios {
     check_value([piece])
     check_value([:letter, piece, :letter])
   })
+}
+
+// The pattern covers a to c. Then every fee rises, so that only the condition tells them apart.
+fn check_copied_condition(name: [Piece], value: [Piece]) {
+  cell = csv_cell(value_of(value))
+  near = csv_cell(value_of(value) + "y")
+  write_file(
+    "cases",
+    "id,{csv_cell(value_of(name))}\na,{cell}\nb,{cell}\nc,{cell}\nd,{near}\ne,{near}\nf,{near}",
+  )
+  write_file("old", "id,fee\na,1\nb,1\nc,1\nd,1\ne,1\nf,1")
+  write_file("new", "id,fee\na,2\nb,2\nc,2\nd,1\ne,1\nf,1")
+  report = run_command("cases old new").stdout
+  headline = report.cut_text("1. fee is higher by 1 when ").1 else panic("it has a pattern")
+
+  write_file("ok", "field,amount,when\nfee,1,{csv_cell(headline.cut('\n').0)}")
+  write_file("new", "id,fee\na,2\nb,2\nc,2\nd,2\ne,2\nf,2")
+  listing = run_command("cases old new --approved ok --list").stdout
+  approved = listing.lines().filter(row => row.contains("approved"))
+  expect approved.map(row => row[..1]) == ["a", "b", "c"]
+}
+
+test "a condition that's copied from a pattern approves just its cases" (
+  name: Pieces,
+  value: Pieces,
+) with scenarios {
+  scenarios.run(main.main, autostart: false, () => check_copied_condition(name, value))
+}
+
+test "each odd character can be copied from a pattern, in a name and in a value" with scenarios {
+  pieces = [Piece.letter, each(Piece.all), :letter]
+  scenarios.run(main.main, autostart: false, () => check_copied_condition(pieces, pieces))
 }

@@ -4,7 +4,7 @@
 import csv
 import server/scenarios { run_command }
 import ./analyst { signed }
-import ./trial { Difference, Trial, Verdict, fields, input_of, inputs, meets_all }
+import ./trial { Approval, Difference, Trial, Verdict, fields, input_of, inputs, meets_all }
 
 // A difference that isn't approved, with where the list puts it. The rank is 0 if it's unexplained.
 data Mismatch { difference: Difference, group: Text, rank: Int }
@@ -104,31 +104,36 @@ fn Recount.check_summary(edit self) {
   @expect_line("unexplained {@mismatches.count(each => each.rank == 0)}")
 }
 
+fn Recount.when_heading(self) -> Text {
+  if @trial.approvals.all(each => each.when.is_empty()) { "" } else { "when" }
+}
+
+fn approval_row(approval: Approval, cases: Str, remark: Str) -> Text {
+  "{approval.field} {signed(approval.amount)} {cases} {approval.when.join(" and ")} {remark}"
+}
+
+// Returns the approvals that share each line.
+fn Recount.approval_lines(self) -> List<List<Approval>> {
+  @trial.merged_approvals().group_by(each => Approval { ..each, case: none }).values()
+}
+
 fn Recount.check_approvals(edit self) {
-  var rows = List<Text>()
-  for written in @trial.approvals {
-    kept = @trial.approval(written.field, written.amount, written.case) else panic("it was written")
-    cases = @differences.count(each => {
-      each.approval is some(used)
-        and (used.field, used.amount, used.reason) == (kept.field, kept.amount, kept.reason)
-    })
+  rows = @approval_lines().map(line => {
+    cases = @differences.count(each => each.approval is some(used) and line.has(used))
+    approval_row(line[0], "{cases}", line[0].reason)
+  })
 
-    rows.push_unique("{kept.field} {signed(kept.amount)} {cases} {kept.reason}")
-  }
-
-  @expect_table("APPROVED DIFFERENCES", "field amount cases reason", rows)
+  @expect_table("APPROVED DIFFERENCES", "field amount cases {@when_heading()} reason", rows)
 }
 
 fn Recount.check_unused_approvals(edit self) {
   var rows = List<Text>()
-  for written in @trial.approvals {
-    kept = @trial.approval(written.field, written.amount, written.case) else panic("it was written")
+  for kept in @trial.merged_approvals() {
     if @differences.any(each => each.approval == kept) { continue }
-    case = kept.case.map(id => "{id}") else "(any)"
-    rows.push_unique("{kept.field} {signed(kept.amount)} {case} {kept.reason}")
+    rows.push(approval_row(kept, kept.case.map(id => "{id}") else "(any)", kept.reason))
   }
 
-  @expect_table("UNUSED APPROVALS", "field amount case reason", rows)
+  @expect_table("UNUSED APPROVALS", "field amount case {@when_heading()} reason", rows)
 }
 
 fn amounts_of(mismatches: [Mismatch]) -> List<Int> {

@@ -8,6 +8,7 @@ import ./differences { Difference, is_agreed }
 import ./findings { Findings, Pattern }
 import ./groups { Mismatch }
 import ./quoting
+import ./rules { Rule }
 import ./samples { Sample, Sampler }
 import ./study { Case, Study }
 import ./summary { Summary }
@@ -70,21 +71,45 @@ fn uncompared_section(results: [Text]) -> Text {
 }
 
 fn approvals_section(compared: Study, approved: Approvals) -> Text {
-  rows: List<List<Text>> = summary.approval_counts(compared, approved).map((row, count) => {
-    [quoting.if_needed(row.field), amounts.signed(row.amount), count.with_commas(), row.reason]
+  rows = summary.approval_counts(compared, approved).map((row, count) => {
+    rule_row(compared, row.rule, count.with_commas(), row.reason)
   })
 
-  header: List<Text> = ["field", "amount", "cases", "reason"]
-  section("APPROVED DIFFERENCES", header, [:left, :right, :right], rows)
+  header: List<Text> = ["field", "amount", "cases", "when", "reason"]
+  rules_section(approved, "APPROVED DIFFERENCES", header, [:left, :right, :right], rows)
 }
 
 fn unused_approvals_section(compared: Study, approved: Approvals) -> Text {
-  rows: List<List<Text>> = summary.unused_approvals(compared, approved).map(scope => {
+  rows = summary.unused_approvals(compared, approved).map(scope => {
     case = scope.case.map(id => quoting.if_needed(id)) else "(any)"
-    [quoting.if_needed(scope.field), amounts.signed(scope.amount), case, approved.reasons[scope]]
+    rule_row(compared, scope.rule, case, approved.reasons[scope])
   })
 
-  section("UNUSED APPROVALS", ["field", "amount", "case", "reason"], [:left, :right], rows)
+  header: List<Text> = ["field", "amount", "case", "when", "reason"]
+  rules_section(approved, "UNUSED APPROVALS", header, [:left, :right], rows)
+}
+
+const when_column = 3
+
+fn rule_row(compared: Study, rule: Rule, cases: Text, remark: Text) -> List<Text> {
+  amount = amounts.signed(rule.amount)
+  [quoting.if_needed(rule.field), amount, cases, rule.condition.words(compared.inputs), remark]
+}
+
+// Leaves out the column of conditions if no approval has one.
+fn rules_section(
+  approved: Approvals,
+  title: Str,
+  take header: List<Text>,
+  alignments: [unicode.Align],
+  take rows: List<List<Text>>,
+) -> Text {
+  if approved.reasons.all((scope, _) => scope.rule.condition.terms.is_empty()) {
+    _ = header.remove(when_column)
+    for edit row in rows { _ = row.remove(when_column) }
+  }
+
+  section(title, header, alignments, rows)
 }
 
 fn totals_section(compared: Study, mismatches: [Mismatch]) -> Text {

@@ -38,8 +38,8 @@ fn compare_case(fields: [Text], take pair: Pair, approvals: Approvals) -> Case {
   claim (result.outcome() == :agrees) == differences.is_agreed(fields, result.pair)
 
   // A difference is set aside just when an approval names it, and none is lost.
-  claim every each in result.approved { approvals.names(result.pair.id, each) }
-  claim every each in result.mismatches { not approvals.names(result.pair.id, each) }
+  claim every each in result.approved { approvals.names(result.pair, each) }
+  claim every each in result.mismatches { not approvals.names(result.pair, each) }
   claim is_permutation(result.approved + result.mismatches, differences.find(fields, result.pair))
 
   claim if fields.all_distinct(field => field) { result.approved.all_distinct(each => each.field) }
@@ -50,8 +50,8 @@ fn compare_case(fields: [Text], take pair: Pair, approvals: Approvals) -> Case {
   }
 
   found = differences.find(fields, pair)
-  approved = found.filter(difference => approvals.excuses(pair.id, difference))
-  mismatches = found.filter(difference => not approvals.excuses(pair.id, difference))
+  approved = found.filter(difference => approvals.excuses(pair, difference))
+  mismatches = found.filter(difference => not approvals.excuses(pair, difference))
   Case { pair, approved, mismatches }
 }
 

@@ -1,8 +1,9 @@
 // The counts at the top of the report, and what became of the approvals.
-import ./amounts { Amount }
 import ./approvals { Approvals, Scope }
 import ./differences { Difference }
 import ./findings { Findings }
+import ./pairing { Pair }
+import ./rules { Rule }
 import ./study { Case, Study }
 
 pub data Summary {
@@ -40,27 +41,23 @@ pub fn of(compared: Study, found: Findings) -> Summary {
 }
 
 // Approvals that differ only in their case share a row of the report.
-pub data ApprovalRow { field: Text, amount: Amount, reason: Text }
+pub data ApprovalRow { rule: Rule, reason: Text }
 
-spec fn ApprovalRow.excuses(self, approved: Approvals, id: Text, difference: Difference) -> Bool {
+spec fn ApprovalRow.excuses(self, approved: Approvals, pair: Pair, difference: Difference) -> Bool {
   any scope, reason in approved.reasons {
-    approved.credits(scope, id, difference)
-      and scope.field == @field
-      and scope.amount == @amount
-      and reason == @reason
+    approved.credits(scope, pair, difference) and scope.rule == @rule and reason == @reason
   }
 }
 
 spec fn ApprovalRow.is_used_by(self, approved: Approvals, case: Case) -> Bool {
-  any difference in case.approved { @excuses(approved, case.pair.id, difference) }
+  any difference in case.approved { @excuses(approved, case.pair, difference) }
 }
 
 // Returns how many cases each row's approvals were used for, even if that's 0.
 pub fn approval_counts(compared: Study, approved: Approvals) -> Map<ApprovalRow, Int> {
   claim every row: ApprovalRow {
-    result.has(row) == any scope, reason in approved.reasons {
-      row == ApprovalRow { field: scope.field, amount: scope.amount, reason }
-    }
+    result.has(row)
+      == any scope, reason in approved.reasons { row == ApprovalRow { rule: scope.rule, reason } }
   }
 
   claim every row, count in result {
@@ -68,9 +65,7 @@ pub fn approval_counts(compared: Study, approved: Approvals) -> Map<ApprovalRow,
   }
 
   var counts = Map<ApprovalRow, Int>()
-  for scope, reason in approved.reasons {
-    counts[ApprovalRow { field: scope.field, amount: scope.amount, reason }] = 0
-  }
+  for scope, reason in approved.reasons { counts[ApprovalRow { rule: scope.rule, reason }] = 0 }
 
   spec rows = counts
   for at, case in compared.cases {
@@ -85,30 +80,30 @@ pub fn approval_counts(compared: Study, approved: Approvals) -> Map<ApprovalRow,
       invariant every row, count in counts {
         count
           == earlier[row]
-            + if any each in case.approved[..done] { row.excuses(approved, case.pair.id, each) } {
+            + if any each in case.approved[..done] { row.excuses(approved, case.pair, each) } {
               1
             } else {
               0
             }
       }
 
-      counts[row_of(approved, case.pair.id, difference)] += 1
+      counts[row_of(approved, case.pair, difference)] += 1
     }
   }
 
   counts
 }
 
-fn row_of(approved: Approvals, id: Text, difference: Difference) -> ApprovalRow {
-  claim every row: ApprovalRow { (row == result) == row.excuses(approved, id, difference) }
-  claim difference.field == result.field
+fn row_of(approved: Approvals, pair: Pair, difference: Difference) -> ApprovalRow {
+  claim every row: ApprovalRow { (row == result) == row.excuses(approved, pair, difference) }
+  claim difference.field == result.rule.field
 
-  scope = approved.find(id, difference) else panic("it was approved")
-  ApprovalRow { field: scope.field, amount: scope.amount, reason: approved.reasons[scope] }
+  scope = approved.find(pair, difference) else panic("it was approved")
+  ApprovalRow { rule: scope.rule, reason: approved.reasons[scope] }
 }
 
 spec fn is_credited(approved: Approvals, scope: Scope, case: Case) -> Bool {
-  any difference in case.approved { approved.credits(scope, case.pair.id, difference) }
+  any difference in case.approved { approved.credits(scope, case.pair, difference) }
 }
 
 // Returns the approvals that excused nothing, since a row that they share with others hides that.
@@ -130,10 +125,10 @@ pub fn unused_approvals(compared: Study, approved: Approvals) -> List<Scope> {
       invariant every scope: Scope {
         used.has(scope)
           == (earlier.has(scope)
-            or any each in case.approved[..done] { approved.credits(scope, case.pair.id, each) })
+            or any each in case.approved[..done] { approved.credits(scope, case.pair, each) })
       }
 
-      used.add(approved.find(case.pair.id, difference) else panic("it was approved"))
+      used.add(approved.find(case.pair, difference) else panic("it was approved"))
     }
   }
 

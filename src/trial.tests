@@ -8,7 +8,7 @@ pub const inputs: List<Text> = ["kind", "sites", "area", "filed"]
 pub const fields: List<Text> = ["fee", "tax", "status", "due"]
 
 pub data Case { inputs: List<Text>, before: List<Text>?, after: List<Text>? }
-pub data Approval { field: Text, amount: Int, case: Int?, reason: Text }
+pub data Approval { field: Text, amount: Int, case: Int?, when: List<Text> = [], reason: Text }
 
 pub data Trial {
   cases: List<Case>,
@@ -74,14 +74,15 @@ pub fn Trial.written(self, difference: Difference) -> (Text, Text) {
 
 // Each file begins with another of the columns, `first`.
 fn Trial.approvals_file(self, approvals: [Approval], first: Size) -> Text {
-  var rows: List<List<Text>> = [["reason", "case", "amount", "field"]]
+  var rows: List<List<Text>> = [["reason", "case", "amount", "when", "field"]]
   for turn, each in approvals {
     case = each.case.map(id => "{id}") else ""
     amount = @exported([analyst.plain(each.amount)], turn + 1)[0]
-    rows.push([each.reason, case, amount, each.field])
+    when = each.when.join(" and ").replace(`"`, `""`)
+    rows.push([each.reason, case, amount, "\"{when}\"", each.field])
   }
 
-  rows.map(row => (row[first % 4..] + row[..first % 4]).join(",") + "\n").join("")
+  rows.map(row => (row[first % 5..] + row[..first % 5]).join(",") + "\n").join("")
 }
 
 pub fn Trial.arguments(self) -> Text {
@@ -90,9 +91,33 @@ pub fn Trial.arguments(self) -> Text {
   "cases old new {approved} {limits} --samples {@samples}{@style.arguments()}"
 }
 
-// Of two rows that approve the same thing, the later one counts.
-pub fn Trial.approval(self, field: Str, amount: Int, case: Int?) -> Approval? {
-  @approvals.last_where(each => each.field == field and each.amount == amount and each.case == case)
+// Rows that approve the same thing are one approval, in the first's place, with the last's reason.
+pub fn Trial.merged_approvals(self) -> List<Approval> {
+  var merged = List<Approval>()
+  for row in @approvals {
+    if merged.find_where(each => Approval { ..each, reason: row.reason } == row) is some(at) {
+      merged[at] = row
+    } else {
+      merged.push(row)
+    }
+  }
+
+  merged
+}
+
+// Returns the change that the approval expects in this case, or none if it doesn't apply.
+fn Trial.expected(self, approval: Approval, id: Int) -> Int? {
+  if approval.case is some(named) and named != id { return none }
+  if not meets_all(@cases[id].inputs, approval.when) { return none }
+  approval.amount
+}
+
+fn Trial.credited(self, id: Int, field: Str, was: Int, now: Int) -> Approval? {
+  excusing =
+    @merged_approvals().filter(each => each.field == field and @expected(each, id) == now - was)
+  excusing.first_where(each => each.case is not none)
+    else excusing.first_where(each => not each.when.is_empty())
+    else excusing.first()
 }
 
 pub fn Trial.differences(self, id: Int) -> List<Difference> {
@@ -113,7 +138,7 @@ pub fn Trial.differences(self, id: Int) -> List<Difference> {
 
     if analyst.number(each.was) is some(was) and analyst.number(each.now) is some(now) {
       each.amount = now - was
-      each.approval = @approval(field, now - was, id) else @approval(field, now - was, none)
+      each.approval = @credited(id, field, was, now)
     }
 
     found.push(each)
