@@ -1,5 +1,4 @@
 // The differences that someone has signed off.
-import ./clauses
 import ./conditions { Condition }
 import ./differences { Difference }
 import ./pairing { Choices, Pair }
@@ -20,10 +19,14 @@ const known_columns: List<Text> = ["field", "amount", "case", "reason", "when"]
 
 // The row approves just this. It's for every case only if it names none.
 spec fn states(sheet: Sheet, row: Row, inputs: [Text], chosen: Choices, scope: Scope) -> Bool {
-  scope.rule.field == sheet.entry(row, "field")
-    and chosen.format.reads_as(sheet.entry(row, "amount"), scope.rule.amount)
-    and clauses.read(sheet.entry(row, "when"), inputs, chosen) returns condition
-    and scope.rule.condition == condition
+  rules.read(
+    sheet.entry(row, "field"),
+    sheet.entry(row, "amount"),
+    sheet.entry(row, "when"),
+    inputs,
+    chosen,
+  ) returns rule
+    and scope.rule == rule
     and (scope.case else "") == sheet.entry(row, "case")
     and scope.case != ""
 }
@@ -87,13 +90,12 @@ fn add_rows(edit reasons: Reasons, sheet: Sheet, inputs: [Text], chosen: Choices
   for row in sheet.rows {
     field = row.cells[field_at].trim()
     if field.is_empty() { fail sheet.error_at(row, "the approval names no field") }
-    amount = chosen.format.number(row.cells[amount_at].trim())
-      else fail sheet.error_at(row, "the amount must be a number, such as +5 or -0.01")
-    condition = clauses.read(optional_cell(row, when_at) else "", inputs, chosen) catch e {
+    when = optional_cell(row, when_at) else ""
+    rule = rules.read(field, row.cells[amount_at].trim(), when, inputs, chosen) catch e {
       fail sheet.error_at(row, e.message)
     }
 
-    scope = Scope { rule: Rule { field, amount, condition }, case: optional_cell(row, case_at) }
+    scope = Scope { rule, case: optional_cell(row, case_at) }
     reasons[scope] = optional_cell(row, reason_at) else ""
   }
 }
@@ -139,7 +141,7 @@ fn Approvals.excusing(self, case: Text?, pair: Pair, difference: Difference) -> 
     found = positions.filter(at => @reasons.key_at(at).rule.excuses(pair.inputs, difference))
   }
 
-  plain = Rule { field, amount, condition: Condition { terms: [] } }
+  plain = Rule { field, amount: :fixed(amount), condition: Condition { terms: [] } }
   if @reasons.position(Scope { rule: plain, case }) is some(at) { found.push(at) }
   found
 }

@@ -45,8 +45,10 @@ test "an approval that could be misread is refused" {
     == `ok: column "case_id" isn't one of field, amount, case, reason, when`
   expect refusal("field\nfee") == `ok: there's no column "amount"`
   expect refusal("field,amount\n,5") == "ok: line 2: the approval names no field"
-  expect refusal("field,amount\nfee,{each("", "5%", "any")}")
-    == "ok: line 2: the amount must be a number, such as +5 or -0.01"
+  amount = each("", "5 percent", "any")
+  expect refusal("field,amount\nfee,{amount}")
+    == "ok: line 2: the amount \"{amount}\" must be a number, such as +5 or -0.01, "
+      + "or be like +3.5% or +15 per sites"
 }
 
 test "a condition that can't be read is refused, with its file and line" {

@@ -206,8 +206,10 @@ test "approvals that can't be read stop the run, even if the systems agree" with
     write_file("ok", "field,amount\nfee,any")
     write_file("good", "field,amount\nfee,1")
     for files in ["ok", "ok --approved good", "good --approved ok"] {
-      expect run_command("cases old new --approved {files}")
-        == refused("ok: line 2: the amount must be a number, such as +5 or -0.01")
+      expect run_command("cases old new --approved {files}") == refused(
+        `ok: line 2: the amount "any" must be a number, such as +5 or -0.01, `
+          + "or be like +3.5% or +15 per sites"
+      )
     }
   })
 }

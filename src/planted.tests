@@ -7,7 +7,7 @@ import ./analyst
 import ./main
 import ./office { Style }
 import ./recount
-import ./trial { Approval, Case, Trial, meets_all }
+import ./trial { Approval, Case, Difference, Trial, Unit, meets_all }
 
 table Trigger   | term: Str {
   word          | `kind is "farm"`
@@ -47,7 +47,7 @@ data Fault { triggers: Triggers, effect: Effect, is_patchy: Bool = false }
 type Triggers = List<Trigger> where it.size <= 2
 
 // An approval is made from one of the run's differences, so that it hits or only just misses.
-data SignOff { aim: Aim, nth: u8, reason: Reason, when: Triggers = [] }
+data SignOff { aim: Aim, nth: u8, reason: Reason, when: Triggers = [], unit: Unit = :money }
 type Aim = every_case | its_case | next_case | opposite | other_field
 type Reason = rate | rounding
 
@@ -129,6 +129,19 @@ fn Effect.strike(self, edit case: Case, edit rng: random.Rng) {
   }
 }
 
+// Returns the percentage or the rate that gives the difference, or very nearly, if there is one.
+fn in_units(difference: Difference, unit: Unit, case: Case) -> Int {
+  amount = difference.amount else panic("it has one")
+  (scale, base) = match unit {
+    :money => return amount
+    :percent => (100_000, analyst.number(difference.was)?.abs())
+    :per_sites => (1000, analyst.number(case.inputs[1]))
+    :per_area => (1000, analyst.number(case.inputs[2]))
+  }
+
+  if base is some(number) and number != 0 { amount * scale / number } else { amount }
+}
+
 fn planted(seed: Int, count: Int, faults: [Fault], sign_offs: [SignOff]) -> Trial {
   var rng = random.new(seed), run = Trial { cases: [], approvals: [] }
   for _ in 0..count {
@@ -151,10 +164,11 @@ fn planted(seed: Int, count: Int, faults: [Fault], sign_offs: [SignOff]) -> Tria
   if differences.is_empty() { return run }
   for sign_off in sign_offs {
     aimed_at = differences[Int(sign_off.nth) % differences.size]
-    amount = aimed_at.amount else panic("it has one")
+    amount = in_units(aimed_at, sign_off.unit, run.cases[aimed_at.id])
     var approval = Approval {
       field: aimed_at.field,
       amount,
+      unit: sign_off.unit,
       case: none,
       when: sign_off.when.map(trigger => copy trigger.term),
       reason: sign_off.reason.name,

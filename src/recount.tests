@@ -109,7 +109,14 @@ fn Recount.when_heading(self) -> Text {
 }
 
 fn approval_row(approval: Approval, cases: Str, remark: Str) -> Text {
-  "{approval.field} {signed(approval.amount)} {cases} {approval.when.join(" and ")} {remark}"
+  number = signed(approval.amount)
+  amount = if approval.unit == :percent {
+    number.replace(",", "").without_trailing_zeros()
+  } else {
+    number
+  }
+
+  "{approval.field} {amount}{approval.unit.suffix} {cases} {approval.when.join(" and ")} {remark}"
 }
 
 // Returns the approvals that share each line.

@@ -92,7 +92,7 @@ fn unused_approvals_section(compared: Study, approved: Approvals) -> Text {
 const when_column = 3
 
 fn rule_row(compared: Study, rule: Rule, cases: Text, remark: Text) -> List<Text> {
-  amount = amounts.signed(rule.amount)
+  amount = rule.amount.describe(compared.inputs)
   [quoting.if_needed(rule.field), amount, cases, rule.condition.words(compared.inputs), remark]
 }
 

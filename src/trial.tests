@@ -8,7 +8,22 @@ pub const inputs: List<Text> = ["kind", "sites", "area", "filed"]
 pub const fields: List<Text> = ["fee", "tax", "status", "due"]
 
 pub data Case { inputs: List<Text>, before: List<Text>?, after: List<Text>? }
-pub data Approval { field: Text, amount: Int, case: Int?, when: List<Text> = [], reason: Text }
+
+pub table Unit | suffix: Str {
+  money        | ""
+  percent      | "%"
+  per_sites    | " per sites"
+  per_area     | " per area"
+}
+
+pub data Approval {
+  field: Text,
+  amount: Int,
+  unit: Unit = :money,
+  case: Int?,
+  when: List<Text> = [],
+  reason: Text,
+}
 
 pub data Trial {
   cases: List<Case>,
@@ -77,9 +92,10 @@ fn Trial.approvals_file(self, approvals: [Approval], first: Size) -> Text {
   var rows: List<List<Text>> = [["reason", "case", "amount", "when", "field"]]
   for turn, each in approvals {
     case = each.case.map(id => "{id}") else ""
-    amount = @exported([analyst.plain(each.amount)], turn + 1)[0]
+    number =
+      @style.written(analyst.plain(each.amount), if each.unit == :percent { 0 } else { turn + 1 })
     when = each.when.join(" and ").replace(`"`, `""`)
-    rows.push([each.reason, case, amount, "\"{when}\"", each.field])
+    rows.push([each.reason, case, "\"{number}{each.unit.suffix}\"", "\"{when}\"", each.field])
   }
 
   rows.map(row => (row[first % 5..] + row[..first % 5]).join(",") + "\n").join("")
@@ -106,15 +122,26 @@ pub fn Trial.merged_approvals(self) -> List<Approval> {
 }
 
 // Returns the change that the approval expects in this case, or none if it doesn't apply.
-fn Trial.expected(self, approval: Approval, id: Int) -> Int? {
+fn Trial.expected(self, approval: Approval, id: Int, was: Int) -> Int? {
   if approval.case is some(named) and named != id { return none }
   if not meets_all(@cases[id].inputs, approval.when) { return none }
-  approval.amount
+  match approval.unit {
+    :money => approval.amount
+    :percent => to_cents(approval.amount * was.abs(), 100_000)
+    :per_sites => to_cents(approval.amount * try analyst.number(@cases[id].inputs[1]), 1000)
+    :per_area => to_cents(approval.amount * try analyst.number(@cases[id].inputs[2]), 1000)
+  }
+}
+
+// Rounds `product / scale` thousandths by hand: a last digit of 5 or more goes away from zero.
+fn to_cents(product: Int, scale: Int) -> Int {
+  size = product.abs() / scale
+  product.sign() * (size - size % 10 + if size % 10 >= 5 { 10 } else { 0 })
 }
 
 fn Trial.credited(self, id: Int, field: Str, was: Int, now: Int) -> Approval? {
-  excusing =
-    @merged_approvals().filter(each => each.field == field and @expected(each, id) == now - was)
+  excusing = @merged_approvals()
+    .filter(each => each.field == field and @expected(each, id, was) == now - was)
   excusing.first_where(each => each.case is not none)
     else excusing.first_where(each => not each.when.is_empty())
     else excusing.first()
