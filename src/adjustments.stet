@@ -87,6 +87,16 @@ pub fn Adjustment.comes_to(self, change: Amount, inputs: [Cell], was: Value) -> 
   @cents(inputs, was) is some(cents) and cents.checked_mul(cent) == change
 }
 
+// It applies, and doesn't come to 0.
+pub fn Adjustment.asks_for_change(self, inputs: [Cell], was: Value) -> Bool {
+  claim every change: Amount {
+    if @means(change, inputs, was) { result == (change != 0) }
+  }
+
+  if self is :fixed(amount) { return amount != 0 }
+  @cents(inputs, was) is some(cents) and cents != 0
+}
+
 // Works out a percentage or a rate, if it applies. It's in cents, since it may not fit an Amount.
 fn Adjustment.cents(self, inputs: [Cell], was: Value) -> i128? {
   if self is :percent(factor) and was is :number(base) {

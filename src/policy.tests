@@ -205,3 +205,237 @@ test "a case's own approval is credited first, then a condition, then the earlie
       == CommandResult { exit_code: 1, stdout: listing }
   })
 }
+
+test "a condition excuses only its own cases, and shows where it was forgotten" with scenarios {
+  scenarios.run(main.main, autostart: false, () => {
+    write_file(
+      "cases.csv",
+      """
+        id,type
+        A,renewal
+        B,new
+        C,renewal
+        D,renewal
+        E,renewal
+        F,new
+        G,renewal
+        """,
+    )
+    write_file(
+      "old.csv",
+      """
+        id,fee,levy
+        A,100,1
+        B,100,1
+        C,100,1
+        D,100,1
+        E,100,1
+        F,100,1
+        G,n/a,1
+        """,
+    )
+    write_file(
+      "new.csv",
+      """
+        id,fee,levy
+        A,105,1
+        B,105,1
+        C,100,1
+        D,95,1
+        E,100,6
+        F,100,1
+        G,n/a,1
+        """,
+    )
+    write_file(
+      "ok.csv",
+      """
+        field,amount,when,reason
+        fee,+5,"type is ""renewal""\",Renewals cost 5 more
+        """,
+    )
+    report = """
+      Cases compared                7
+        agreeing                    3
+        differing only as approved  1
+        disagreeing                 3
+      Mismatches                    3
+        in 0 patterns               0
+        unexplained                 3
+
+      APPROVED DIFFERENCES
+        field  amount  cases  when               reason
+        fee        +5      1  type is "renewal"  Renewals cost 5 more
+
+      APPROVED BUT UNCHANGED
+        field  amount  cases  when               samples
+        fee        +5      2  type is "renewal"  C, E
+
+      TOTALS OF THE MISMATCHES
+        field  new is higher  new is lower
+        fee               +5            -5
+        levy              +5             0
+
+      GROUPS
+        difference                       mismatches  total
+        fee is higher by 1 to under 10            1     +5
+        fee is lower by 1 to under 10             1     -5
+        levy is higher by 1 to under 10           1     +5
+
+      UNEXPLAINED
+        case  field  old  new  difference
+        B     fee    100  105  +5
+        D     fee    100   95  -5
+        E     levy     1    6  +5
+
+      """
+    expect run_command("cases.csv old.csv new.csv --approved ok.csv")
+      == CommandResult { exit_code: 1, stdout: report }
+  })
+}
+
+test "a percentage excuses only its rounded amount, and isn't missed where that's 0"
+    with scenarios {
+  scenarios.run(main.main, autostart: false, () => {
+    write_file("cases.csv", "id,type\nA,x\nB,x\nC,x\nD,x\nE,x\nF,x\nG,x\nH,x\n")
+    write_file("old.csv", "id,fee\nA,101\nB,101\nC,-101\nD,200\nE,0\nF,0.10\nG,100\nH,200\n")
+    write_file(
+      "new.csv",
+      """
+        id,fee
+        A,104.54
+        B,104.53
+        C,-97.46
+        D,193
+        E,0
+        F,0.10
+        G,100.00
+        H,207
+        """,
+    )
+    write_file("ok.csv", "field,amount,reason\nfee,3.50%,Yearly rise\n")
+    report = """
+      Cases compared                8
+        agreeing                    3
+        differing only as approved  3
+        disagreeing                 2
+      Mismatches                    2
+        in 0 patterns               0
+        unexplained                 2
+
+      APPROVED DIFFERENCES
+        field  amount  cases  reason
+        fee     +3.5%      3  Yearly rise
+
+      APPROVED BUT UNCHANGED
+        field  amount  cases  samples
+        fee     +3.5%      1  G
+
+      TOTALS OF THE MISMATCHES
+        field  new is higher  new is lower
+        fee            +3.53            -7
+
+      GROUPS
+        difference                      mismatches  total
+        fee is higher by 1 to under 10           1  +3.53
+        fee is lower by 1 to under 10            1     -7
+
+      UNEXPLAINED
+        case  field  old     new  difference
+        B     fee    101  104.53  +3.53
+        D     fee    200     193  -7
+
+      """
+    expect run_command("cases.csv old.csv new.csv --approved ok.csv")
+      == CommandResult { exit_code: 1, stdout: report }
+  })
+}
+
+test "a condition of four terms has its samples in the order of the cases" with scenarios {
+  scenarios.run(main.main, autostart: false, () => {
+    write_file(
+      "cases.csv",
+      """
+        id,trade name,code,filed,region
+        A,"Fish and ""Chips""\",007,2026-02-28,n
+        B,"Fish and ""Chips""\",7,2026-02-28,n
+        C,"Fish and ""Chips""\",007,2026-02-27,n
+        Z,"Fish and ""Chips""\",007,2026-03-01,s
+        Y,"Fish and ""Chips""\",007,2026-03-07,s
+        X,"Fish and ""Chips""\",007,2026-03-08,s
+        W,"Fish and ""Chips""\",007,2026-03-08,
+        """,
+    )
+    write_file("old.csv", "id,fee\nA,50\nB,50\nC,50\nW,50\nX,50\nY,50\nZ,50\n")
+    write_file("new.csv", "id,fee\nA,30\nB,30\nC,30\nW,50\nX,50\nY,50\nZ,50\n")
+    write_file(
+      "ok.csv",
+      """
+        field,amount,when,reason
+        fee,-20,"trade name is ""Fish and \\""Chips\\""\"" and code is ""007"" and filed is on Saturday to Sunday and region is not blank",Weekend stalls
+        """,
+    )
+    report = """
+      Cases compared                7
+        agreeing                    4
+        differing only as approved  1
+        disagreeing                 2
+      Mismatches                    2
+        in 0 patterns               0
+        unexplained                 2
+
+      APPROVED DIFFERENCES
+        field  amount  cases  when                                                                                                             reason
+        fee       -20      1  trade name is "Fish and \\"Chips\\"" and code is "007" and filed is on Saturday to Sunday and region is not blank  Weekend stalls
+
+      APPROVED BUT UNCHANGED
+        field  amount  cases  when                                                                                                             samples
+        fee       -20      3  trade name is "Fish and \\"Chips\\"" and code is "007" and filed is on Saturday to Sunday and region is not blank  Z, Y
+
+      TOTALS OF THE MISMATCHES
+        field  new is higher  new is lower
+        fee                0           -40
+
+      GROUPS
+        difference                       mismatches  total
+        fee is lower by 10 to under 100           2    -40
+
+      UNEXPLAINED
+        case  field  old  new  difference
+        B     fee     50   30  -20
+        C     fee     50   30  -20
+
+      """
+    expect run_command("cases.csv old.csv new.csv --approved ok.csv --text code --samples 2")
+      == CommandResult { exit_code: 1, stdout: report }
+  })
+}
+
+test "a line counts a case once, and only if one of its approvals reaches it" with scenarios {
+  scenarios.run(main.main, autostart: false, () => {
+    write_file("cases", "id\nA\n\"B, C\"\nD")
+    write_file("old", "id,fee,code,ran\nA,9,9,9\n\"B, C\",9,9,9\nD,9,9,9")
+    write_file(
+      "ok",
+      """
+        field,amount,case
+        fee,1%,D
+        fee,1%,typo
+        fee,1%,A
+        fee,2%,A
+        fee,2%,
+        code,1%,
+        ran,1%,
+        """,
+    )
+    result = run_command("cases old old --approved ok --text code --ignore ran")
+    expect result.exit_code == 0
+    expect result.stdout.ends_with("""
+      APPROVED BUT UNCHANGED
+        field  amount  cases  samples
+        fee       +1%      2  A, D
+        fee       +2%      3  A, "B, C", D
+
+      """)
+  })
+}

@@ -40,6 +40,7 @@ pub fn check(run: Trial) -> List<Text> {
   recount.check_summary()
   recount.check_approvals()
   recount.check_unused_approvals()
+  recount.check_unchanged()
   recount.check_totals()
   recount.check_groups()
   headlines = recount.check_patterns()
@@ -141,6 +142,19 @@ fn Recount.check_unused_approvals(edit self) {
   }
 
   @expect_table("UNUSED APPROVALS", "field amount case {@when_heading()} reason", rows)
+}
+
+fn Recount.check_unchanged(edit self) {
+  var rows = List<Text>()
+  for line in @approval_lines() {
+    if line[0].when.is_empty() and line[0].unit == :money { continue }
+    all_ids = List.filled_by(@trial.cases.size, id => id)
+    ids = all_ids.filter(id => line.any(each => @trial.is_unchanged(each, id)))
+    samples = ids.first_items(@trial.samples).map(id => "{id}").join(", ")
+    if not ids.is_empty() { rows.push(approval_row(line[0], "{ids.size}", samples)) }
+  }
+
+  @expect_table("APPROVED BUT UNCHANGED", "field amount cases {@when_heading()} samples", rows)
 }
 
 fn amounts_of(mismatches: [Mismatch]) -> List<Int> {

@@ -12,6 +12,7 @@ import ./rules { Rule }
 import ./samples { Sample, Sampler }
 import ./study { Case, Study }
 import ./summary { Summary }
+import ./unchanged
 
 pub fn text(
   compared: Study,
@@ -28,6 +29,7 @@ pub fn text(
     uncompared_section(compared.uncompared),
     approvals_section(compared, approved),
     unused_approvals_section(compared, approved),
+    unchanged_section(compared, approved, sample_count),
     totals_section(compared, mismatches),
     groups_section(mismatches),
     patterns_section(compared, found.patterns, sample_count),
@@ -87,6 +89,16 @@ fn unused_approvals_section(compared: Study, approved: Approvals) -> Text {
 
   header: List<Text> = ["field", "amount", "case", "when", "reason"]
   rules_section(approved, "UNUSED APPROVALS", header, [:left, :right], rows)
+}
+
+fn unchanged_section(compared: Study, approved: Approvals, sample_count: Size) -> Text {
+  rows = unchanged.find(compared, approved, sample_count).map(found => {
+    ids = found.samples.map(quoting.in_list).join(", ")
+    rule_row(compared, found.row.rule, found.cases.with_commas(), ids)
+  })
+
+  header: List<Text> = ["field", "amount", "cases", "when", "samples"]
+  rules_section(approved, "APPROVED BUT UNCHANGED", header, [:left, :right, :right], rows)
 }
 
 const when_column = 3

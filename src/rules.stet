@@ -4,7 +4,7 @@ import ./cells { Cell }
 import ./clauses
 import ./conditions { Condition }
 import ./differences { Difference }
-import ./pairing { Choices }
+import ./pairing { Choices, Pair }
 
 pub data Rule { field: Text, amount: Adjustment, condition: Condition }
 
@@ -35,4 +35,15 @@ pub fn Rule.excuses(self, inputs: [Cell], difference: Difference) -> Bool {
     and difference.change is :amount(change)
     and @amount.comes_to(change, inputs, difference.before.value)
     and @condition.covers(inputs)
+}
+
+// The rule asks for a change in this case, yet both systems gave the same number. `field` is the
+// position of the rule's own.
+pub fn Rule.is_forgotten(self, pair: Pair, field: Size) -> Bool {
+  pair.before is some(before)
+    and pair.after is some(after)
+    and before[field].value is :number(_)
+    and before[field].value == after[field].value
+    and @condition.covers(pair.inputs)
+    and @amount.asks_for_change(pair.inputs, before[field].value)
 }

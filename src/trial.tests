@@ -147,6 +147,13 @@ fn Trial.credited(self, id: Int, field: Str, was: Int, now: Int) -> Approval? {
     else excusing.first()
 }
 
+pub fn Trial.is_unchanged(self, approval: Approval, id: Int) -> Bool {
+  at = fields.find(approval.field) else panic("it's a result")
+  (some(before), some(after)) = (@cases[id].before, @cases[id].after) else return false
+  was = analyst.number(before[at]) else return false
+  analyst.number(after[at]) == was and @expected(approval, id, was) is some(change) and change != 0
+}
+
 pub fn Trial.differences(self, id: Int) -> List<Difference> {
   (some(before), some(after)) = (@cases[id].before, @cases[id].after)
     else return [Difference { id, field: "", was: "", now: "", amount: none, approval: none }]
