@@ -1,2 +1,2 @@
-field,amount,case,reason
-fee,+5.00,,Transfers cost 5 more from 2026
+field,amount,when,reason
+fee,+5.00,"type is ""transfer""",Transfers cost 5 more from 2026

@@ -43,7 +43,10 @@ def main(folder, count):
         if not (kind == "renewal" and region == ""):
             new.append(f"{case},{money(fee)},{money(levy)}")
 
-    approved = ["field,amount,case,reason", "fee,+5.00,,Transfers cost 5 more from 2026"]
+    approved = [
+        "field,amount,when,reason",
+        'fee,+5.00,"type is ""transfer""",Transfers cost 5 more from 2026',
+    ]
     for name, lines in {"cases": cases, "old": old, "new": new, "approved": approved}.items():
         (folder / f"{name}.csv").write_text("\n".join(lines) + "\n")
 

@@ -7,8 +7,8 @@ Mismatches                     90
   unexplained                   3
 
 APPROVED DIFFERENCES
-  field  amount  cases  reason
-  fee        +5    130  Transfers cost 5 more from 2026
+  field  amount  cases  when                reason
+  fee        +5    130  type is "transfer"  Transfers cost 5 more from 2026
 
 TOTALS OF THE MISMATCHES
   field  new is higher  new is lower
