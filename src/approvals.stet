@@ -13,7 +13,22 @@ type Reasons = Map<Scope, Text>
 
 // There may be an approval for every case, so they can't all be tried on each difference. A plain
 // one is looked up by its amount, and `policies` has the positions of the rest, by their case.
-pub type Approvals { pub readonly reasons: Reasons, policies: Map<Text?, List<Size>> }
+pub type Approvals { pub readonly reasons: Reasons, policies: Policies }
+  claim is_index(@policies, @reasons)
+
+type Policies = Map<Text?, List<Size>>
+
+// Each policy is listed under its own case, and under no other.
+spec fn is_index(policies: Policies, reasons: Reasons) -> Bool {
+  (every case, positions in policies {
+    every at in positions { at < reasons.size and reasons.key_at(at).case == case }
+  })
+    and every at in 0..reasons.size {
+      if reasons.key_at(at).rule.is_policy() {
+        policies.get(reasons.key_at(at).case) is some(positions) and positions.has(at)
+      }
+    }
+}
 
 const known_columns: List<Text> = ["field", "amount", "case", "reason", "when"]
 
@@ -55,8 +70,10 @@ pub fn read(files: [Sheet], inputs: [Text], chosen: Choices) -> Approvals {
   Approvals { policies: policies_by_case(reasons), reasons }
 }
 
-fn policies_by_case(reasons: Reasons) -> Map<Text?, List<Size>> {
-  var policies = Map<Text?, List<Size>>()
+fn policies_by_case(reasons: Reasons) -> Policies {
+  claim is_index(result, reasons)
+
+  var policies = Policies()
   for at in 0..reasons.size {
     scope = reasons.key_at(at)
     if scope.rule.is_policy() { policies.get_or_insert(scope.case, []).push(at) }
@@ -127,6 +144,7 @@ pub spec fn Approvals.credits(self, scope: Scope, pair: Pair, difference: Differ
 
 pub fn Approvals.find(self, pair: Pair, difference: Difference) -> Scope? {
   claim every scope: Scope { (result == scope) == @credits(scope, pair, difference) }
+  claim (result is not none) == @names(pair, difference)
 
   excusing = @excusing(pair.id, pair, difference) + @excusing(none, pair, difference)
   @reasons.key_at(try excusing.min_by(at => (@reasons.key_at(at).tier(), at)))
@@ -134,6 +152,19 @@ pub fn Approvals.find(self, pair: Pair, difference: Difference) -> Scope? {
 
 // Returns the positions of the approvals that have just this `case`, and excuse the difference.
 fn Approvals.excusing(self, case: Text?, pair: Pair, difference: Difference) -> List<Size> {
+  claim every at in result {
+    at < @reasons.size
+      and @reasons.key_at(at).case == case
+      and @reasons.key_at(at).rule.names(pair.inputs, difference)
+  }
+
+  claim every at in 0..@reasons.size {
+    if @reasons.key_at(at).case == case
+        and @reasons.key_at(at).rule.names(pair.inputs, difference) {
+      result.has(at)
+    }
+  }
+
   field = difference.field else return []
   :amount(amount) = difference.change else return []
   var found = List<Size>()

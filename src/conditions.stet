@@ -16,12 +16,23 @@ pub data Term { input: Size, test: Test }
 // A case has to meet all of the terms, so a condition that has none covers every case.
 pub data Condition { terms: List<Term> }
 
-pub fn Condition.covers(self, inputs: [Cell]) -> Bool { @terms.all(term => term.holds(inputs)) }
+pub spec fn Condition.is_met(self, inputs: [Cell]) -> Bool {
+  every term in @terms {
+    inputs.get(term.input) is some(cell) and term.test.passes(cell.value)
+  }
+}
+
+pub fn Condition.covers(self, inputs: [Cell]) -> Bool {
+  claim result == @is_met(inputs)
+
+  @terms.all(term => term.holds(inputs))
+}
+
+pub fn Term.holds(self, inputs: [Cell]) -> Bool { @test.passes(inputs[@input].value) }
 
 // A value that isn't on a scale, such as a blank, passes none of that scale's tests.
-pub fn Term.holds(self, inputs: [Cell]) -> Bool {
-  value = inputs[@input].value
-  match @test {
+fn Test.passes(self, value: Value) -> Bool {
+  match self {
     :equals(other) => value == other
     :differs(other) => value != other
     :on_scale(scale, relation, mark) => scale.point(value) is some(at) and relation.holds(at, mark)

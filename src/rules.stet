@@ -25,7 +25,7 @@ pub spec fn Rule.names(self, inputs: [Cell], difference: Difference) -> Bool {
   difference.field == @field
     and difference.change is :amount(change)
     and @amount.means(change, inputs, difference.before.value)
-    and @condition.covers(inputs)
+    and @condition.is_met(inputs)
 }
 
 pub fn Rule.excuses(self, inputs: [Cell], difference: Difference) -> Bool {

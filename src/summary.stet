@@ -44,6 +44,10 @@ pub fn of(compared: Study, found: Findings) -> Summary {
 pub data ApprovalRow { rule: Rule, reason: Text }
 
 spec fn ApprovalRow.excuses(self, approved: Approvals, pair: Pair, difference: Difference) -> Bool {
+  opaque
+
+  claim if result { difference.field == @rule.field }
+
   any scope, reason in approved.reasons {
     approved.credits(scope, pair, difference) and scope.rule == @rule and reason == @reason
   }
@@ -64,11 +68,15 @@ pub fn approval_counts(compared: Study, approved: Approvals) -> Map<ApprovalRow,
     count == compared.cases.count(case => row.is_used_by(approved, case))
   }
 
+  // Each approved difference is counted on exactly one row.
+  claim result.values().sum() == compared.cases.sum(case => case.approved.size)
+
   var counts = Map<ApprovalRow, Int>()
   for scope, reason in approved.reasons { counts[ApprovalRow { rule: scope.rule, reason }] = 0 }
 
   spec rows = counts
   for at, case in compared.cases {
+    invariant counts.values().sum() == compared.cases[..at].sum(each => each.approved.size)
     invariant every row: ApprovalRow { counts.has(row) == rows.has(row) }
     invariant every row, count in counts {
       count == compared.cases[..at].count(each => row.is_used_by(approved, each))
@@ -76,6 +84,7 @@ pub fn approval_counts(compared: Study, approved: Approvals) -> Map<ApprovalRow,
 
     spec earlier = counts
     for done, difference in case.approved {
+      invariant counts.values().sum() == earlier.values().sum() + done
       invariant every row: ApprovalRow { counts.has(row) == rows.has(row) }
       invariant every row, count in counts {
         count
