@@ -12,8 +12,32 @@ pub type Factor = i128 where -10_000_000_000_000_000 < it < 10_000_000_000_000_0
 // `input` is a position among the input fields.
 pub type Adjustment = fixed(Amount) | percent(Factor) | rate(Factor, input: Size)
 
+// The text states just this. A percentage takes only the plain form.
+pub spec fn Adjustment.is_read_from(self, text: Str, inputs: [Text], chosen: Choices) -> Bool {
+  opaque
+  match self {
+    :fixed(amount) => chosen.format.reads_as(text, amount)
+    :percent(factor) => {
+      text.strip_suffix("%") is some(share)
+        and amounts.read(share) returns _
+        and amounts.read(share) is some(number)
+        and number == factor * factor_step
+    }
+    :rate(factor, input) => {
+      text.cut_text(" per ") is (rate, some(name))
+        and inputs.get(input) is some(named)
+        and named == name
+        and chosen.format.number(rate) returns _
+        and chosen.format.number(rate) is some(number)
+        and number == factor * factor_step
+    }
+  }
+}
+
 // `inputs` has the names of the input fields.
 pub fn read(text: Str, inputs: [Text], chosen: Choices) -> Adjustment {
+  claim if succeeds { result.is_read_from(text, inputs, chosen) }
+
   if text.cut_text(" per ") is (rate, some(name)) {
     factor = factor_of(chosen.format.number(rate) else fail unreadable(text), text)
     input = inputs.find_where(each => each == name)

@@ -4,6 +4,7 @@ import ./differences { Difference }
 import ./pairing { Choices, Pair }
 import ./rules { Rule }
 import ./sheets { Row, Sheet }
+import ./clauses
 
 // What an approval excuses. With no case, it applies to every case.
 pub data Scope { rule: Rule, case: Text? }
@@ -34,14 +35,11 @@ const known_columns: List<Text> = ["field", "amount", "case", "reason", "when"]
 
 // The row approves just this. It's for every case only if it names none.
 spec fn states(sheet: Sheet, row: Row, inputs: [Text], chosen: Choices, scope: Scope) -> Bool {
-  rules.read(
-    sheet.entry(row, "field"),
-    sheet.entry(row, "amount"),
-    sheet.entry(row, "when"),
-    inputs,
-    chosen,
-  ) returns rule
-    and scope.rule == rule
+  opaque
+  scope.rule.field == sheet.entry(row, "field")
+    and scope.rule.amount.is_read_from(sheet.entry(row, "amount"), inputs, chosen)
+    and clauses.read(sheet.entry(row, "when"), inputs, chosen) returns condition
+    and scope.rule.condition == condition
     and (scope.case else "") == sheet.entry(row, "case")
     and scope.case != ""
 }
@@ -113,6 +111,7 @@ fn add_rows(edit reasons: Reasons, sheet: Sheet, inputs: [Text], chosen: Choices
     }
 
     scope = Scope { rule, case: optional_cell(row, case_at) }
+    prove states(sheet, row, inputs, chosen, scope)
     reasons[scope] = optional_cell(row, reason_at) else ""
   }
 }
@@ -132,12 +131,20 @@ fn Scope.tier(self) -> Int {
   if @case is not none { 0 } else if not @rule.condition.terms.is_empty() { 1 } else { 2 }
 }
 
-// Of the approvals that excuse the difference, this is the earliest in the lowest tier.
+// Those that name the case come first, and then those with a condition.
+spec fn Scope.outranks(self, other: Scope) -> Bool {
+  other.case is none
+    and (@case is not none
+      or (@rule.condition.terms.size > 0 and other.rule.condition.terms.size == 0))
+}
+
+// Of the approvals that excuse the difference, this is the earliest that none outranks.
 pub spec fn Approvals.credits(self, scope: Scope, pair: Pair, difference: Difference) -> Bool {
   place = @reasons.position(scope) else return false
   scope.names(pair, difference) and every at in 0..@reasons.size {
     if @reasons.key_at(at).names(pair, difference) {
-      (scope.tier(), place) <= (@reasons.key_at(at).tier(), at)
+      scope.outranks(@reasons.key_at(at))
+        or (place <= at and not @reasons.key_at(at).outranks(scope))
     }
   }
 }
