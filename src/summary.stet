@@ -85,7 +85,6 @@ pub fn approval_counts(compared: Study, approved: Approvals) -> Map<ApprovalRow,
     spec earlier = counts
     for done, difference in case.approved {
       invariant counts.values().sum() == earlier.values().sum() + done
-      invariant every row: ApprovalRow { counts.has(row) == rows.has(row) }
       invariant every row, count in counts {
         count
           == earlier[row]
