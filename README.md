@@ -5,7 +5,7 @@ Compares two systems' answers to the same cases, and finds short conditions on t
     stet build
     tmp/main example/cases.csv example/old.csv example/new.csv --approved example/approved.csv
 
-That prints [example/report.txt](example/report.txt): a summary, the groups, the ranked patterns and the unexplained mismatches. Here is one pattern. Below each sample is a similar case that agreed.
+That prints [example/report.txt](example/report.txt): a summary, the approvals, the groups, the ranked patterns and the unexplained mismatches. Here is one pattern. Below each sample is a similar case that agreed.
 
     2. fee is higher by 25 when type is "renewal" and filed is in February and sites is 2
        Explains 17 mismatches, totaling +425 (+25 each).
@@ -25,7 +25,44 @@ Anything else is text, which has no size or direction. That includes decimal com
 |-|-|
 | CASES | the case's id, and its input fields |
 | OLD, NEW | the same id column, and the result fields, in any order |
-| `--approved` | `field` and a signed `amount`, and optionally `case` and `reason`. With no case, a row applies to every case. Give it once for each file, and their rows count as one list |
+| `--approved` | `field` and a signed `amount`, and optionally `case`, `when` and `reason`. Give it once for each file, and their rows count as one list |
+
+## Approvals
+The example approves a change by condition, in [example/approved.csv](example/approved.csv). CSV doubles the quotes inside a cell, which a spreadsheet does for you.
+
+    field,amount,when,reason
+    fee,+5.00,"type is ""transfer""",Transfers cost 5 more from 2026
+
+A row applies to the cases that fit both its `case` and its `when`, and either restricts nothing if it's empty. It excuses only a difference of exactly its amount, and approvals never add up.
+
+| Amount | New minus old is |
+|-|-|
+| `+5`, `-0.01` | that number |
+| `+3.5%` | that share of the old value without its sign, so `+` always means that new is higher |
+| `+15 per sites` | that rate times the input. If the input isn't a number, the row doesn't apply |
+
+A percentage or a rate has at most four decimal places, and what it comes to is rounded to the nearest 0.01, with halves away from zero. A percentage can't use the `--currency` or `--thousands` forms.
+
+A condition is what a pattern has after "when", so you can copy one from the report. It has any number of terms, joined by `and`. Each is the name of an input that isn't ignored, and then one of these wordings.
+
+| To test | Write |
+|-|-|
+| text | `is "renewal"`, `is not "renewal"` |
+| a blank | `is blank`, `is not blank` |
+| a number | `is 2`, `is not 2`, `is a number other than 2`, `is at least 2`, `is at most 2` |
+| a date | `is 2026-02-27` or `is on 2026-02-27`, `is not 2026-02-27`, `is on a day other than 2026-02-27`, `is on or after 2026-02-27`, `is on or before 2026-02-27` |
+| its month | `is in May`, `is in a month other than May`, `is in May to December`, `is in January to May` |
+| its weekday | `is on Friday`, `is on a day other than Friday`, `is on Friday to Sunday`, `is on Monday to Friday` |
+| its day | `is on day 9 of the month`, `is on a day of the month other than 9`, `is on day 9 of the month or later`, `is on day 9 of the month or earlier` |
+
+- `is not` takes in every other cell, even a blank, while `other than` needs a number or a date.
+- Any other range takes two terms, as in `filed is in March to December and filed is in January to May`.
+- Numbers and dates take the plain forms, with no quotes. A `--text` input has only text and blanks, as in `code is "007"`.
+- Inside quotes, write `\"` for a quote and `\\` for a backslash. A character may be given by its code, as in `\u{a0}`.
+
+If several approvals excuse a difference, one is credited: first those that name the case, then those with a condition, then the rest, and within each the earliest row.
+
+APPROVED BUT UNCHANGED shows where an agreed change may have been forgotten. For each line with a condition, percentage or rate, it counts the cases where the line applies and its amount isn't 0, yet both systems gave the same number. That changes no other count, nor the exit code.
 
 ## Options
 | Option | What it does |
@@ -40,8 +77,8 @@ Anything else is text, which has no size or direction. That includes decimal com
 | `--max-terms N` | the most terms in a condition (3). A range takes two |
 | `--min-cases N` | the fewest mismatches that make a pattern (3) |
 | `--min-share N` | the least percentage of a pattern's cases that disagree (50) |
-| `--samples N` | the sample cases for each pattern (3) |
-| `--list` | prints every difference as CSV, with its pattern's number, in place of the report |
+| `--samples N` | the sample cases for each pattern, and each line of APPROVED BUT UNCHANGED (3) |
+| `--list` | prints every difference as CSV, with its pattern's number or its approval's reason, in place of the report |
 
 It exits with 0 if no mismatch remains, 1 if any does, 2 for bad input and 3 if output was lost, or 141 if its reader went away, as with `| head`. It writes no files.
 
@@ -50,7 +87,7 @@ Mismatches are grouped by field, direction and size. A size is a common exact am
 
 The search can miss a pattern, such as a small one among many random errors of the same size, and with few cases or a small group it may report a coincidence. The counts are exact either way.
 
-On four cores, 200,000 cases with 5 inputs took about 4 seconds and 500 MB. With 28 inputs and 33 patterns, 30,000 cases took about 10 seconds. The time grows with the cases times the patterns: 40,000 cases with 500 patterns took about 25 seconds.
+On four cores, 200,000 cases with 5 inputs took about 4 seconds and 500 MB. With 28 inputs and 33 patterns, 30,000 cases took about 10 seconds. The time grows with the cases times the patterns: 40,000 cases with 500 patterns took about 25 seconds. A hundred approvals with conditions, percentages or rates added about a second to 100,000 cases.
 
 ## What's proved
 The proofs start from the files' rows and columns, once the CSV has been split, and stop at the figures that are about to be printed.
@@ -59,7 +96,8 @@ The proofs start from the files' rows and columns, once the CSV has been split, 
 - A cell of a `--text` column is blank or text, and two such results agree just if they're written the same, apart from the spaces around them. In other columns, a number in the plain form means the same under every format.
 - A case agrees just when both systems answered it with equal values in every compared field. Each field that differs is a difference of its own, and none is made up. A missing result names the right system.
 - If the approvals are accepted, they're just those that the rows of all their files state, and one applies to every case only if its row names none.
-- A difference is set aside just when an approval names its field and exact amount, for that case or for all. A missing result is never excused.
+- A difference is set aside just when an approval names its field and exact amount, for that case or for all, and the case meets the approval's condition. That includes working out and rounding a percentage or a rate. A missing result is never excused.
+- Each approved difference is credited to one approval, in the order given above, and is counted on exactly one line.
 - Each mismatch is in just one group, whose field, direction and size are true of it. No group or pattern mixes higher numbers with lower, or later dates with earlier. Text has no direction or amount, and that includes `1,200` or `£5` if no option names its form. Totals add up higher and lower amounts separately, and a field's totals take all of its mismatches and no others.
 - The summary's counts of cases and mismatches are exact, and add up. So is the count of cases on each line of approvals, and every approval is on a line. An approval is listed as unused just when no difference was credited to it.
 - A pattern's counts of agreeing, disagreeing and approved cases are exact for its condition.
@@ -70,9 +108,11 @@ The proofs start from the files' rows and columns, once the CSV has been split, 
 ## What's only tested
 - Splitting the CSV, and reading a cell as a number, a date or text. The proofs take a cell's value from the program's own reader. Every short run of digits, commas and signs is tried against a plain model of the forms.
 - That rewriting numbers and dates in a named form changes no count, group, condition or total. Generated runs and 100,000 cases are compared before and after. Which signs and orders are refused is only tested too.
-- Which approval files are refused, and which reason goes with each approval.
+- Which approval files are refused, and which reason and place go with each approval.
+- Reading a condition's words, and so that one copied from a pattern applies to just the cases that the pattern covers. The proofs take a condition from the program's own reader. Every wording is written and read back, and so are generated names and values.
+- The counts and samples of APPROVED BUT UNCHANGED.
 - Which cases meet a term, since the proofs use the program's own test for that. Every wording of a term is tried against an independent reading of its words.
-- That each step is handed the right input, that the proved figures are printed in the right places and words, and the exit code. Generated runs have every line of the report and every row of the list recounted by a plain model. They include dates, blanks, decimals, percentages, changes of text and of dates, exported forms, approvals for one case or in several files, and results that either system lacks. Others draw the columns and what's ignored, and check that each result is compared or named. A script recounts the patterns in 100,000 cases.
+- That each step is handed the right input, that the proved figures are printed in the right places and words, and the exit code. Generated runs have every line of the report and every row of the list recounted by a plain model. They include dates, blanks, decimals, percentages, changes of text and of dates, exported forms, approvals for one case, by condition, percentage or rate, or in several files, and results that either system lacks. Others draw the columns and what's ignored, and check that each result is compared or named. A script recounts the patterns, and a hundred approvals, in 100,000 cases.
 - That a value with quotes or unseen characters can be read back from the report just as it was written.
 - That the search finds planted faults, even beside patchy ones or in a plan that tries every combination, keeps to the options' limits and leaves random errors unexplained.
 - Which size a mismatch is grouped under, how a group's name spells a number or a date, how ties are ranked, that no sample is repeated, and which agreeing case is the most similar.
