@@ -1,8 +1,7 @@
 # Notes
 
 ## Open questions about the spec
-- **Are the same terms in another order the same condition?** Here they aren't, since the report keeps their order and gives each a line. So the later row doesn't replace the earlier one's reason, and is listed as unused.
-- **Should quoted text with spaces at its ends be refused?** Here it's read as a cell would be, so `type is " renewal"` means `type is "renewal"`. Taken literally it could match no cell, and with "is not" it would match them all.
+- **What should `--by` show for a row whose mismatches in a field go both ways?** Its ticket asks what they "come to", and has only examples that go one way. A net figure would break rule 5, and could show 0 for a region that isn't ready. So here the cell has both totals, the higher first, as in `+75 and -12.50`.
 
 ## Rules that must always hold
 1. A case is only said to agree if both systems answered it, and gave the same value in every compared field.
@@ -16,6 +15,8 @@
 9. Rewriting numbers or dates in a form that the options name changes no count, group, condition or total.
 10. A condition copied from a pattern applies to exactly the cases that the pattern covers.
 11. Each approved difference is counted on exactly one line.
+12. Each case is counted in exactly one row of each `--by` section, so its counts add up to the summary's.
+13. The rest of the report, and the exit code, are as they would be without `--by`.
 
 ## Other rules
 - An approved amount is exact, and signed as new minus old. With +5 approved, differences of +4, +12 and -5 all remain, at their full size. Two approvals never add up.
@@ -36,12 +37,13 @@
 - Empty rows, and empty columns with no name, are skipped.
 - A percentage is a share of the old value without its sign. A rate is multiplied by its input, and doesn't apply where that isn't a number. Both are rounded to the nearest 0.01, with halves away from zero.
 - An approval with both a case and a condition needs both to fit.
-- Rows that repeat a field, amount, case and condition, even in different files, are one approval, in the first's place, with the last's reason. Their numbers are compared by value.
+- Rows that repeat a field, amount, case and condition, even in different files, are one approval, in the first's place, with the last's reason. Their numbers are compared by value. The same terms in another order are another condition.
 - If several approvals excuse a difference, one is credited: first those that name the case, then those with a condition, then the rest, and within each the earliest row. `--list` gives its reason.
 - Approvals with the same field, amount, condition and reason share a line of the report. Each one that was never credited is also listed as unused, which doesn't change the exit code. The column `when` appears only if some approval has a condition.
 - For each line with a condition, percentage or rate, APPROVED BUT UNCHANGED counts the cases where it applies and its amount isn't 0, yet both systems gave the same number. A case counts once on a line, but may be on several. A result that isn't compared, or is `--text`, has no such cases.
 - An approval is refused if its condition can't be read in exactly one way; if a condition or a rate names anything but an input, or an ignored one; for a rate, or a test of numbers or dates, on a `--text` input; for quoted text that its input would read as a number, a date or a blank; and if a percentage or a rate needs over four decimal places.
 - A condition's words, capitals and spaces must be just as the report has them, with no leading "when". "whatever the inputs" isn't a condition. An input whose name has a line break or another control character may also be named as a pattern prints it.
+- Quoted text in a condition is trimmed as a cell is, so `type is " renewal"` means `type is "renewal"`.
 - If inputs are named so that a pattern's own condition can be read in two ways, as with `a`, `b` and `a is 1 and b`, it's refused like any other.
 - An exact amount, a percentage, a number of days or a change of text gets its own group if at least 3 mismatches have it, and at least 1 in 20 of those in its field. A percentage is in steps of 0.1, and has to fit to within 0.01. A difference in whole cents joins a common percentage that would round to it, even if another is nearer.
 - A change between text and a number or a date is grouped by that value, however it's written. The group's name has a plain form, as in `changes from "1200.00" to "n/a"`. It keeps the number's digits if all of its cells have the same, and otherwise has the shortest form, `1200`.
@@ -51,5 +53,8 @@
 - Where two patterns of a group overlap, the one that was found first gets the mismatch. Patterns that explain equally many are ranked by their total amount.
 - A threshold is a value from one of the mismatched cases, so the real boundary may lie a little beyond it. A cell that's blank or text meets no threshold, but does meet "is not".
 - If no case agrees, a similar case is one that differs only as approved, and is labeled so.
+- `--by` gives one section for each different input, in the order given, even if nothing disagrees. They come after the sections on approvals, and before TOTALS OF THE MISMATCHES.
+- Cells with the same value share a row of a `--by` section, and so do blanks. The row shows the first of them in CASES, as a sample would. Rows with equally many disagreeing cases keep the order in which their values first appear.
+- A `--by` that names the id, a result, an ignored input or no column is refused, even with `--list`.
 - The report writes a quote or a backslash in quoted text as `\"` or `\\`, and a character that can't be seen by its code, as in `\u{a0}`. A table, or the line of results that weren't compared, quotes a value only if it could be misread.
 - `--list` begins with a byte-order mark, and puts a `'` before any cell that a spreadsheet would run as a formula.
