@@ -30,6 +30,7 @@ data Options {
   thousands: Bool,                 // also read numbers such as 1,200.50
   currency: Text?,                 // also read numbers that follow this sign, such as £5
   dates: Text?,                    // also read dates with slashes, in the order dmy or mdy
+  by_input: List<Text>,            // break the results down by this input
   max_terms: search.Count = 3,     // the most terms in a pattern's condition
   min_cases: search.Count = 3,     // the fewest mismatches that make a pattern
   min_share: search.Percent = 50,  // the least percentage of a pattern's cases that disagree
@@ -48,6 +49,7 @@ Options is cli.Cli {
   text as "--text COLUMN"
   currency as "--currency SIGN"
   dates as "--dates ORDER"
+  by_input as "--by INPUT"
 }
 
 const no_mismatches: u8 = 0
@@ -103,6 +105,13 @@ fn read_approvals(options: Options, inputs: [Text], chosen: Choices) -> Approval
   approvals.read(options.approved.map(file => read_sheet(file)), inputs, chosen)
 }
 
+// Returns the position of each input that --by names, once each.
+fn read_by_inputs(options: Options, inputs: [Text]) -> List<Size> {
+  Set.of(options.by_input).map(name => {
+    inputs.find(name) else fail bad_option("--by", name, "isn't an input, or is ignored")
+  })
+}
+
 fn report_error(exit_code: u8, message: Str) -> u8 {
   io.report(exit_code, "oldnew: {system.unquoted_line(message)}")
 }
@@ -112,6 +121,10 @@ fn main() -> u8 {
   chosen = read_choices(options) catch e { return report_error(bad_input, e.message) }
   paired = read_pairing(options, chosen) catch e { return report_error(bad_input, e.message) }
   approved = read_approvals(options, paired.inputs, chosen) catch e {
+    return report_error(bad_input, e.message)
+  }
+
+  by_inputs = read_by_inputs(options, paired.inputs) catch e {
     return report_error(bad_input, e.message)
   }
 
@@ -127,7 +140,7 @@ fn main() -> u8 {
   output = if options.list {
     listing.text(compared, approved, found)
   } else {
-    report.text(compared, approved, mismatches, found, options.samples)
+    report.text(compared, approved, mismatches, found, options.samples, by_inputs)
   }
 
   io.with_stdout(print => print(output)) catch e {

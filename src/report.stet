@@ -3,6 +3,7 @@ import printf
 import unicode
 import ./amounts
 import ./approvals { Approvals }
+import ./breakdown
 import ./cells { Cell }
 import ./differences { Difference, is_agreed }
 import ./findings { Findings, Pattern }
@@ -20,6 +21,7 @@ pub fn text(
   mismatches: [Mismatch],
   found: Findings,
   sample_count: Size,
+  by_inputs: [Size],
 ) -> Text {
   proved require found.accounts_for(compared)
   proved require mismatches.size == compared.cases.sum(case => case.mismatches.size)
@@ -30,6 +32,7 @@ pub fn text(
     approvals_section(compared, approved),
     unused_approvals_section(compared, approved),
     unchanged_section(compared, approved, sample_count),
+    by_inputs.map(input => breakdown_section(compared, input)).join("\n"),
     totals_section(compared, mismatches),
     groups_section(mismatches),
     patterns_section(compared, found.patterns, sample_count),
@@ -122,6 +125,17 @@ fn rules_section(
   }
 
   section(title, header, alignments, rows)
+}
+
+fn breakdown_section(compared: Study, input: Size) -> Text {
+  rows: List<List<Text>> = breakdown.by_input(compared, input).map(row => {
+    value = shown(compared.cases[row.first].pair.inputs[input])
+    [value, row.cases.with_commas(), row.disagreeing.with_commas()]
+  })
+
+  name = compared.inputs[input]
+  header: List<Text> = [name, "cases", "disagreeing"]
+  section(printf.replace_control_chars("BY {name}"), header, [:left, :right, :right], rows)
 }
 
 fn totals_section(compared: Study, mismatches: [Mismatch]) -> Text {
