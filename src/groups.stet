@@ -117,6 +117,11 @@ fn Census.symptom_for(self, difference: Difference) -> Symptom {
 // There's no net figure, on purpose. Both totals are positive.
 pub data Totals { higher: Amount, lower: Amount }
 
+// Words them as in "+75" or "+75 and -12.50". Returns nothing for mismatches that have no amounts.
+pub fn Totals.describe(self) -> Text {
+  [@higher, -@lower].filter(total => total != 0).map(amounts.signed).join(" and ")
+}
+
 spec fn amount_of(mismatch: Mismatch) -> Int {
   if mismatch.difference.change is :amount(amount) { amount } else { 0 }
 }

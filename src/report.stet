@@ -7,7 +7,7 @@ import ./breakdown
 import ./cells { Cell }
 import ./differences { Difference, is_agreed }
 import ./findings { Findings, Pattern }
-import ./groups { Mismatch }
+import ./groups { Mismatch, Totals }
 import ./quoting
 import ./rules { Rule }
 import ./samples { Sample, Sampler }
@@ -26,14 +26,17 @@ pub fn text(
   proved require found.accounts_for(compared)
   proved require mismatches.size == compared.cases.sum(case => case.mismatches.size)
 
+  totals = totals_by_field(compared, mismatches)
   sections = [
     summary_section(summary.of(compared, found), found.patterns.size),
     uncompared_section(compared.uncompared),
     approvals_section(compared, approved),
     unused_approvals_section(compared, approved),
     unchanged_section(compared, approved, sample_count),
-    by_inputs.map(input => breakdown_section(compared, input)).join("\n"),
-    totals_section(compared, mismatches),
+    by_inputs
+      .map(input => breakdown_section(compared, mismatches, totals.keys(), input))
+      .join("\n"),
+    totals_section(totals),
     groups_section(mismatches),
     patterns_section(compared, found.patterns, sample_count),
     unexplained_section(compared, found.unexplained),
@@ -127,25 +130,32 @@ fn rules_section(
   section(title, header, alignments, rows)
 }
 
-fn breakdown_section(compared: Study, input: Size) -> Text {
-  rows: List<List<Text>> = breakdown.by_input(compared, input).map(row => {
+fn breakdown_section(compared: Study, mismatches: [Mismatch], fields: [Text], input: Size) -> Text {
+  rows = breakdown.by_input(compared, mismatches, input).map(row => {
     value = shown(compared.cases[row.first].pair.inputs[input])
-    [value, row.cases.with_commas(), row.disagreeing.with_commas()]
+    counted: List<Text> = [value, row.cases.with_commas(), row.disagreeing.with_commas()]
+    counted + fields.map(field => groups.field_totals(row.mismatches, field).describe())
   })
 
   name = compared.inputs[input]
-  header: List<Text> = [name, "cases", "disagreeing"]
-  section(printf.replace_control_chars("BY {name}"), header, [:left, :right, :right], rows)
+  var header: List<Text> = [name, "cases", "disagreeing"]
+  header.extend(fields)
+  var alignments = List.filled(header.size, unicode.Align.right)
+  alignments[0] = :left
+  section(printf.replace_control_chars("BY {name}"), header, alignments, rows)
 }
 
-fn totals_section(compared: Study, mismatches: [Mismatch]) -> Text {
-  var rows = List<List<Text>>()
-  for field in compared.fields {
-    totals = groups.field_totals(mismatches, field)
-    if totals.higher > 0 or totals.lower > 0 {
-      rows.push([field, amounts.signed(totals.higher), amounts.signed(-totals.lower)])
-    }
-  }
+// Leaves out a field if none of its mismatches has an amount.
+fn totals_by_field(compared: Study, mismatches: [Mismatch]) -> Map<Text, Totals> {
+  var by_field = Map.of(compared.fields, field => (field, groups.field_totals(mismatches, field)))
+  by_field.retain((_, totals) => totals.higher > 0 or totals.lower > 0)
+  by_field
+}
+
+fn totals_section(by_field: Map<Text, Totals>) -> Text {
+  rows: List<List<Text>> = by_field.map((field, totals) => {
+    [field, amounts.signed(totals.higher), amounts.signed(-totals.lower)]
+  })
 
   header: List<Text> = ["field", "new is higher", "new is lower"]
   section("TOTALS OF THE MISMATCHES", header, [:left, :right, :right], rows)
@@ -153,16 +163,11 @@ fn totals_section(compared: Study, mismatches: [Mismatch]) -> Text {
 
 fn groups_section(mismatches: [Mismatch]) -> Text {
   rows: List<List<Text>> = groups.gather(mismatches).map(group => {
-    [group.symptom.describe(), group.mismatches.size.with_commas(), total_of(group.mismatches)]
+    total = groups.totals(group.mismatches).describe()
+    [group.symptom.describe(), group.mismatches.size.with_commas(), total]
   })
 
   section("GROUPS", ["difference", "mismatches", "total"], [:left, :right, :right], rows)
-}
-
-// Returns nothing for mismatches that have no amounts.
-fn total_of(mismatches: [Mismatch]) -> Text {
-  totals = groups.totals(mismatches)
-  [totals.higher, -totals.lower].filter(total => total != 0).map(amounts.signed).join(" and ")
 }
 
 fn patterns_section(compared: Study, patterns: [Pattern], sample_count: Size) -> Text {
@@ -186,7 +191,7 @@ fn counts(pattern: Pattern) -> Text {
   coverage = pattern.coverage
   covered = coverage.disagreeing + coverage.agreeing + coverage.approved
   var lines = "Explains {pattern.mismatches.size.with_noun("mismatch", "mismatches")}"
-  total = total_of(pattern.mismatches)
+  total = groups.totals(pattern.mismatches).describe()
   if not total.is_empty() { lines.add(", totaling {total}") }
   if range_of(pattern.mismatches) is some(range) { lines.add(" ({range})") }
   lines.add(
