@@ -26,7 +26,7 @@ fn Batch.case(self) -> Case {
 fn check_run(batches: [Batch]) -> Int {
   cases = batches.flat_map(batch => List.filled(batch.copies, batch.case()))
   approval = Approval { field: "fee", amount: 1000, case: none, reason: "" }
-  recount.check(Trial { cases, approvals: [approval] }).size
+  recount.check(Trial { cases, approvals: [approval], by_inputs: [0, 1] }).size
 }
 
 test "the report and the list match the model" (batches: Batches) with scenarios {

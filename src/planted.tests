@@ -2,7 +2,7 @@
 // check all that the program prints about them.
 import random
 import time
-import server/scenarios { run_command }
+import server/scenarios { CommandResult, run_command }
 import ./analyst
 import ./main
 import ./office { Style }
@@ -55,6 +55,8 @@ type Faults = List<Fault> where it.size <= 4
 type SignOffs = List<SignOff> where it.size <= 5
 type FileSizes = List<FileSize> where it.size <= 3
 type FileSize = Int where 0 <= it <= 2
+type ByInputs = List<Input> where it.size <= 3
+type Input = Int where 0 <= it <= 3
 type Few = Int where 1 <= it <= 4
 
 table CaseCount | size: Int {
@@ -199,6 +201,7 @@ test "all that's printed about planted faults matches the model" (
   min_cases: Few,
   share: Share,
   samples: Few,
+  by_inputs: ByInputs,
 ) with scenarios {
   set_time_limit(120s)
   run = Trial {
@@ -209,6 +212,7 @@ test "all that's printed about planted faults matches the model" (
     min_cases,
     min_share: share.percent,
     samples: samples - 1,
+    by_inputs: by_inputs.map(input => Size(input)),
   }
 
   scenarios.run(main.main, autostart: false, () => { _ = recount.check(run) })
@@ -234,6 +238,26 @@ test "rewriting the files in a named form changes no count, group, condition or 
   })
 }
 
+test "--by changes nothing else in the report, nor the exit code" (
+  seed: u16,
+  count: CaseCount,
+  faults: Faults,
+  sign_offs: SignOffs,
+  input: Input,
+) with scenarios {
+  set_time_limit(120s)
+  run = planted(seed, count.size, faults, sign_offs)
+  scenarios.run(main.main, autostart: false, () => {
+    run.write_files()
+    result = run_command(Trial { ..run, by_inputs: [input] }.arguments())
+    sections = result.stdout.trim_end().split_text("\n\n")
+    rest = sections.filter(each => not each.starts_with("BY "))
+    expect rest.size == sections.size - 1
+    expect CommandResult { ..result, stdout: rest.join("\n\n") + "\n" }
+      == run_command(run.arguments())
+  })
+}
+
 fn plain_or_exported() -> Style {
   each(Style {}, Style { has_commas: true, sign: :pound, dates: :dmy })
 }
@@ -254,6 +278,23 @@ test "each kind of group is found and recounted" with scenarios {
   run.style = plain_or_exported()
   scenarios.run(main.main, autostart: false, () => {
     expect recount.check(run) == ["{effect.group} when kind is \"farm\""]
+  })
+}
+
+test "each kind of input is broken down and recounted, with errors both ways" with scenarios {
+  faults: List<Fault> = [
+    Fault { triggers: [:word], effect: :higher },
+    Fault { triggers: [:whole_number], effect: :share_lower },
+    Fault { triggers: [:large], effect: :cents },
+    Fault { triggers: [:month], effect: :later },
+    Fault { triggers: [:weekend], effect: :new_lost },
+  ]
+  var run = planted(1, 120, faults, [SignOff { aim: :its_case, nth: 0, reason: :rate }])
+  run.style = plain_or_exported()
+  run.by_inputs = [3, 2, 1, 0]
+  scenarios.run(main.main, autostart: false, () => {
+    _ = recount.check(run)
+    expect run_command(run.arguments()).stdout.contains(" and -")
   })
 }
 

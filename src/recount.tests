@@ -41,6 +41,10 @@ pub fn check(run: Trial) -> List<Text> {
   recount.check_approvals()
   recount.check_unused_approvals()
   recount.check_unchanged()
+  for at, input in run.by_inputs {
+    if not run.by_inputs[..at].has(input) { recount.check_breakdown(input) }
+  }
+
   recount.check_totals()
   recount.check_groups()
   headlines = recount.check_patterns()
@@ -159,6 +163,37 @@ fn Recount.check_unchanged(edit self) {
 
 fn amounts_of(mismatches: [Mismatch]) -> List<Int> {
   mismatches.filter_map(each => each.difference.amount)
+}
+
+fn Recount.check_breakdown(edit self, input: Size) {
+  cells = @trial.cases.map(case => case.inputs[input])
+  all_ids = List.filled_by(cells.size, id => id)
+  totaled = fields.filter(field => not @amounts_among(all_ids, field).is_empty())
+  var rows = List<(Int, Text)>()
+  for id, cell in cells {
+    ids = all_ids.filter(other => analyst.is_same(cells[other], cell))
+    if ids[0] != id { continue }
+    value = shown(@trial.style.written(cell, id))
+    disagreeing = ids.count(each => @verdicts[each] == :disagrees)
+    totals = totaled.map(field => each_way(@amounts_among(ids, field)))
+    rows.push((disagreeing, "{value} {ids.size} {disagreeing} {totals.join(" ")}"))
+  }
+
+  header = "{inputs[input]} cases disagreeing {totaled.join(" ")}"
+  @expect_table("BY {inputs[input]}", header, rows.sorted_by(row => -row.0).map(row => row.1))
+}
+
+fn Recount.amounts_among(self, ids: [Int], field: Str) -> List<Int> {
+  amounts_of(
+    @mismatches.filter(each => each.difference.field == field and ids.has(each.difference.id))
+  )
+}
+
+fn each_way(amounts: [Int]) -> Text {
+  if amounts.is_empty() { return "" }
+  (rises, falls) = (amounts.filter(amount => amount > 0), amounts.filter(amount => amount < 0))
+  if rises.is_empty() or falls.is_empty() { return signed(amounts.sum()) }
+  "{signed(rises.sum())} and {signed(falls.sum())}"
 }
 
 fn Recount.check_totals(edit self) {

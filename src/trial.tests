@@ -34,6 +34,7 @@ pub data Trial {
   min_cases: Int = 3,
   min_share: Int = 50,
   samples: Int = 3,
+  by_inputs: List<Size> = [],
 }
 
 // The field is empty if a result is missing.
@@ -104,7 +105,8 @@ fn Trial.approvals_file(self, approvals: [Approval], first: Size) -> Text {
 pub fn Trial.arguments(self) -> Text {
   limits = "--max-terms {@max_terms} --min-cases {@min_cases} --min-share {@min_share}"
   approved = List.filled_by(@file_sizes.size + 1, at => "--approved ok{at}").join(" ")
-  "cases old new {approved} {limits} --samples {@samples}{@style.arguments()}"
+  breakdowns = @by_inputs.map(input => "--by {inputs[input]}").join(" ")
+  "cases old new {approved} {limits} {breakdowns} --samples {@samples}{@style.arguments()}"
 }
 
 // Rows that approve the same thing are one approval, in the first's place, with the last's reason.

@@ -1,5 +1,5 @@
 #!/usr/bin/env python3
-"""Runs the built program on 100,000 cases, and recounts its patterns from the files.
+"""Runs the built program on 100,000 cases, and recounts its patterns and --by from the files.
 
 Then it rewrites them as an office would export them, and expects the same findings. Last, it
 recounts a hundred approvals of percentages and rates, under the patterns' own conditions.
@@ -44,7 +44,7 @@ maker = pathlib.Path(__file__).resolve().parent.parent / "example" / "make.py"
 subprocess.run([sys.executable, maker, ".", str(CASES)], check=True)
 cases, old, new = map(rows_by_case, ["cases.csv", "old.csv", "new.csv"])
 
-mismatches, approved = [], set()
+mismatches, approved, changes = [], set(), {}
 for case in cases:
     if case not in new:
         mismatches.append((case, ""))
@@ -55,6 +55,7 @@ for case in cases:
             approved.add(case)
         elif change != 0:
             mismatches.append((case, field))
+            changes[case, field] = change
 disagreeing = {case for case, _ in mismatches}
 
 patterns = re.findall(r"^\d+\. (.*)\n.*\n   (Covers .*)$", run(), re.MULTILINE)
@@ -70,6 +71,31 @@ for headline, stated in patterns:
 rows = csv.DictReader(run("--list").splitlines())
 listed = [(row["case"], row["field"]) for row in rows if row["status"] != "approved"]
 assert sorted(listed) == sorted(mismatches)
+
+
+def each_way(members, field):
+    amounts = [changes.get((case, field), 0) for case in members]
+    totals = [sum(max(each, 0) for each in amounts), sum(min(each, 0) for each in amounts)]
+    return " and ".join(f"{total:+,.2f}".removesuffix(".00") for total in totals if total)
+
+
+def breakdown(name):
+    """Returns the words of each line of the section."""
+    by_value = {}
+    for case, inputs in cases.items():
+        by_value.setdefault(inputs[name] or "(blank)", set()).add(case)
+    lines = [f"BY {name}", f"{name} cases disagreeing fee levy"]
+    for value, members in sorted(by_value.items(), key=lambda row: -len(row[1] & disagreeing)):
+        totals = f"{each_way(members, 'fee')} {each_way(members, 'levy')}"
+        lines.append(f"{value} {len(members):,} {len(members & disagreeing):,} {totals}")
+    return [line.split() for line in lines]
+
+
+names = ["region", "turnover", "filed", "type", "sites"]
+sections = run(*(word for name in names for word in ["--by", name])).split("\n\n")
+for name in names:
+    assert [line.split() for line in sections.pop(2).splitlines()] == breakdown(name), name
+assert "\n\n".join(sections) == run()
 
 
 def exported(column, cell):
