@@ -132,8 +132,9 @@ fn rules_section(
 
 fn breakdown_section(compared: Study, mismatches: [Mismatch], fields: [Text], input: Size) -> Text {
   rows = breakdown.by_input(compared, mismatches, input).map(row => {
-    value = shown(compared.cases[row.first].pair.inputs[input])
-    counted: List<Text> = [value, row.cases.with_commas(), row.disagreeing.with_commas()]
+    tally = row.tally
+    value = shown(compared.cases[tally.first].pair.inputs[input])
+    counted: List<Text> = [value, tally.cases.with_commas(), tally.disagreeing.with_commas()]
     counted + fields.map(field => groups.field_totals(row.mismatches, field).describe())
   })
 
