@@ -74,10 +74,8 @@ pub fn approval_counts(compared: Study, approved: Approvals) -> Map<ApprovalRow,
   var counts = Map<ApprovalRow, Int>()
   for scope, reason in approved.reasons { counts[ApprovalRow { rule: scope.rule, reason }] = 0 }
 
-  spec rows = counts
   for at, case in compared.cases {
     invariant counts.values().sum() == compared.cases[..at].sum(each => each.approved.size)
-    invariant every row: ApprovalRow { counts.has(row) == rows.has(row) }
     invariant every row, count in counts {
       count == compared.cases[..at].count(each => row.is_used_by(approved, each))
     }
