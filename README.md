@@ -64,6 +64,23 @@ If several approvals excuse a difference, one is credited: first those that name
 
 APPROVED BUT UNCHANGED shows where an agreed change may have been forgotten. For each line with a condition, percentage or rate, it counts the cases where the line applies and its amount isn't 0, yet both systems gave the same number. That changes no other count, nor the exit code.
 
+## Breaking the results down
+To see which regions are ready, and how far out the rest are, add `--by region`.
+
+    tmp/main example/cases.csv example/old.csv example/new.csv --approved example/approved.csv --by region
+
+The report gains this section, with a row for each value and the most disagreeing cases first.
+
+    BY region
+      region   cases  disagreeing               fee    levy
+      north      122           26  +100 and -340.73  +52.73
+      west       127           18           +164.68  +61.16
+      east       110           17              +125  +62.21
+      (blank)     22           13                     +4.51
+      south      119           10               +50  +38.43
+
+Each field in TOTALS OF THE MISMATCHES has a column, which says what the row's mismatches come to. Approved differences are left out. Higher and lower amounts never cancel, so north's fee shows both. A cell is empty if none of its mismatches has an amount, as with text, dates and missing results, so go by `disagreeing` to tell whether a row is ready.
+
 ## Options
 | Option | What it does |
 |-|-|
@@ -74,6 +91,7 @@ APPROVED BUT UNCHANGED shows where an agreed change may have been forgotten. For
 | `--thousands` | also reads numbers whose whole digits are parted by commas into threes, as in `1,200.50` |
 | `--currency SIGN` | also reads numbers that directly follow this sign, as in `£5`, `-£5` and `£-5`. A cell with any other sign is text |
 | `--dates ORDER` | also reads dates such as `27/02/2026` with `dmy`, or `2/27/2026` with `mdy` |
+| `--by INPUT` | adds a section that breaks the results down by this input, which mustn't be ignored. It does nothing to `--list`. It can be repeated |
 | `--max-terms N` | the most terms in a condition (3). A range takes two |
 | `--min-cases N` | the fewest mismatches that make a pattern (3) |
 | `--min-share N` | the least percentage of a pattern's cases that disagree (50) |
@@ -87,7 +105,7 @@ Mismatches are grouped by field, direction and size. A size is a common exact am
 
 The search can miss a pattern, such as a small one among many random errors of the same size, and with few cases or a small group it may report a coincidence. The counts are exact either way.
 
-On four cores, 200,000 cases with 5 inputs took about 4 seconds and 500 MB. With 28 inputs and 33 patterns, 30,000 cases took about 10 seconds. The time grows with the cases times the patterns: 40,000 cases with 500 patterns took about 25 seconds. A hundred approvals with conditions, percentages or rates added about a second to 100,000 cases.
+On four cores, 200,000 cases with 5 inputs took about 4 seconds and 500 MB. With 28 inputs and 33 patterns, 30,000 cases took about 10 seconds. The time grows with the cases times the patterns: 40,000 cases with 500 patterns took about 25 seconds. A hundred approvals with conditions, percentages or rates added about a second to 100,000 cases. A `--by` added under half a second to 200,000 cases, even with a row for each.
 
 ## What's proved
 The proofs start from the files' rows and columns, once the CSV has been split, and stop at the figures that are about to be printed.
@@ -100,6 +118,7 @@ The proofs start from the files' rows and columns, once the CSV has been split, 
 - Each approved difference is credited to one approval, in the order given above, and is counted on exactly one line.
 - Each mismatch is in just one group, whose field, direction and size are true of it. No group or pattern mixes higher numbers with lower, or later dates with earlier. Text has no direction or amount, and that includes `1,200` or `£5` if no option names its form. Totals add up higher and lower amounts separately, and a field's totals take all of its mismatches and no others.
 - The summary's counts of cases and mismatches are exact, and add up. So is the count of cases on each line of approvals, and every approval is on a line. An approval is listed as unused just when no difference was credited to it.
+- Each case is counted in exactly one row of a `--by` section, the one for its value. The rows' counts are exact, and add up to the summary's. A row totals the mismatches of its own cases and no others. Rows with the most disagreeing cases come first, and ties keep the order in which their values first appear.
 - A pattern's counts of agreeing, disagreeing and approved cases are exact for its condition.
 - Each mismatch is in just one pattern or is unexplained, and it's unexplained only if none of the conditions found for its group describes it. A pattern takes only mismatches of its own group that meet its condition, and none ranks above one that explains more.
 - A pattern has as many samples as were asked for, or as it has mismatches if that's fewer, and each is one of its mismatches.
@@ -111,8 +130,9 @@ The proofs start from the files' rows and columns, once the CSV has been split, 
 - Which approval files are refused, and which reason and place go with each approval.
 - Reading a condition's words, and so that one copied from a pattern applies to just the cases that the pattern covers. The proofs take a condition from the program's own reader. Every wording is written and read back, and so are generated names and values.
 - The counts and samples of APPROVED BUT UNCHANGED.
+- That `--by` changes nothing else in the report, the list or the exit code, which names it refuses, and which sections and columns it prints.
 - Which cases meet a term, since the proofs use the program's own test for that. Every wording of a term is tried against an independent reading of its words.
-- That each step is handed the right input, that the proved figures are printed in the right places and words, and the exit code. Generated runs have every line of the report and every row of the list recounted by a plain model. They include dates, blanks, decimals, percentages, changes of text and of dates, exported forms, approvals for one case, by condition, percentage or rate, or in several files, and results that either system lacks. Others draw the columns and what's ignored, and check that each result is compared or named. A script recounts the patterns, and a hundred approvals, in 100,000 cases.
+- That each step is handed the right input, that the proved figures are printed in the right places and words, and the exit code. Generated runs have every line of the report and every row of the list recounted by a plain model. They include dates, blanks, decimals, percentages, changes of text and of dates, exported forms, approvals for one case, by condition, percentage or rate, or in several files, and results that either system lacks. Others draw the columns and what's ignored, and check that each result is compared or named. A script recounts the patterns, five `--by` sections and a hundred approvals in 100,000 cases.
 - That a value with quotes or unseen characters can be read back from the report just as it was written.
 - That the search finds planted faults, even beside patchy ones or in a plan that tries every combination, keeps to the options' limits and leaves random errors unexplained.
 - Which size a mismatch is grouped under, how a group's name spells a number or a date, how ties are ranked, that no sample is repeated, and which agreeing case is the most similar.

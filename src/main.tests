@@ -116,6 +116,23 @@ test "the example's report names the faults that were planted in it" with scenar
   })
 }
 
+test "the example breaks down by region as README.md shows" with scenarios {
+  with_files(example_cases.utf8_lossy(), example_old.utf8_lossy(), example_new.utf8_lossy(), () => {
+    write_file("ok", example_approved)
+    expect run_command("cases old new --approved ok --by region").stdout.contains("""
+      BY region
+        region   cases  disagreeing               fee    levy
+        north      122           26  +100 and -340.73  +52.73
+        west       127           18           +164.68  +61.16
+        east       110           17              +125  +62.21
+        (blank)     22           13                     +4.51
+        south      119           10               +50  +38.43
+
+      TOTALS OF THE MISMATCHES
+      """)
+  })
+}
+
 // Cases a to c have this kind, and their status changes.
 fn with_changed_status(kind: Str, scene: fn()) {
   with_files(
