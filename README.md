@@ -108,30 +108,44 @@ The search can miss a pattern, such as a small one among many random errors of t
 On four cores, 200,000 cases with 5 inputs took about 4 seconds and 500 MB. With 28 inputs and 33 patterns, 30,000 cases took about 10 seconds. The time grows with the cases times the patterns: 40,000 cases with 500 patterns took about 25 seconds. A hundred approvals with conditions, percentages or rates added about a second to 100,000 cases. A `--by` added under half a second to 200,000 cases, even with a row for each.
 
 ## What's proved
-The proofs start from the files' rows and columns, once the CSV has been split, and stop at the figures that are about to be printed.
+The proofs start from the files' rows and columns, and stop at the figures that are about to be printed. They all rely on three things that are only tested: reading a cell as a number, a date or text, reading a condition's words, and telling whether a case meets a term.
+
+**Comparing**
 - Each case appears once, with its own inputs and the answers of its own id, each under the right field. An answer is missing just when that system has no row for the id.
-- Every result column is compared once, unless `--ignore` names it, and then it's on the list of results that weren't compared. `--ignore-input` drops no result. Files that can be paired beyond doubt are accepted, and any others are refused.
-- A cell of a `--text` column is blank or text, and two such results agree just if they're written the same, apart from the spaces around them. In other columns, a number in the plain form means the same under every format.
+- Pairing the files fails just when an id is missing or repeated, a result is for an unknown case, only one system has a compared field, there's nothing to compare, or an option names a column that isn't there.
+- Every result column is compared once, unless `--ignore` names it, and then it's on the list of results that weren't compared. `--ignore-input` drops no result.
 - A case agrees just when both systems answered it with equal values in every compared field. Each field that differs is a difference of its own, and none is made up. A missing result names the right system.
-- If the approvals are accepted, they're just those that the rows of all their files state, and one applies to every case only if its row names none.
+- A cell of a `--text` column is blank or text. Two such results agree just if they're written the same, apart from any spaces, tabs and line breaks around them.
+- The reader of numbers gives a plain number the same value with or without `--thousands` and `--currency`.
+
+**Approvals**
+- If the files of approvals are accepted, no row's approval is lost or widened, and none is made up.
 - A difference is set aside just when an approval names its field and exact amount, for that case or for all, and the case meets the approval's condition. That includes working out and rounding a percentage or a rate. A missing result is never excused.
-- Each approved difference is credited to one approval, in the order given above, and is counted on exactly one line.
-- Each mismatch is in just one group, whose field, direction and size are true of it. No group or pattern mixes higher numbers with lower, or later dates with earlier. Text has no direction or amount, and that includes `1,200` or `£5` if no option names its form. Totals add up higher and lower amounts separately, and a field's totals take all of its mismatches and no others.
-- The summary's counts of cases and mismatches are exact, and add up. So is the count of cases on each line of approvals, and every approval is on a line. An approval is listed as unused just when no difference was credited to it.
+- Each approved difference is credited to one approval, and counted on exactly one line. Approvals that name the case come first, and then those with a condition. That the earliest row wins a tie is only tested.
+- Every approval is on a line, whose count of cases is exact. An approval is listed as unused just when no difference was credited to it.
+
+**Counts and totals**
+- The summary's counts of cases and mismatches are exact, and add up.
+- Each mismatch is in just one group, and has that group's field, direction and size. But a percentage only has to fit to within 0.01, so for very small values it can be far out: a rise from 0.01 to 0.02 can be grouped under 10%.
+- No group or pattern mixes higher numbers with lower, or later dates with earlier.
+- Totals add up higher and lower amounts separately, and a field's totals take the amounts of all its mismatches and no others. A change to or from text or a blank has no direction or amount, so it adds nothing to a total.
 - Each case is counted in exactly one row of a `--by` section, the one for its value. The rows' counts are exact, and add up to the summary's. A row totals the mismatches of its own cases and no others. Rows with the most disagreeing cases come first, and ties keep the order in which their values first appear.
+
+**Patterns**
 - A pattern's counts of agreeing, disagreeing and approved cases are exact for its condition.
-- Each mismatch is in just one pattern or is unexplained, and it's unexplained only if none of the conditions found for its group describes it. A pattern takes only mismatches of its own group that meet its condition, and none ranks above one that explains more.
+- A pattern takes only mismatches of its own group that meet its condition, and no pattern ranks above one that explains more.
+- Each mismatch is in just one pattern or is unexplained. It's unexplained only if it meets none of the conditions that were found for its group. Finding them is only tested.
 - A pattern has as many samples as were asked for, or as it has mismatches if that's fewer, and each is one of its mismatches.
-- If any case agreed, every sample has a similar case that really agreed. Otherwise it has one that differs only as approved, if there is one. A row of samples is labeled "agrees" just when its case did.
+- If any case agreed, each sample is paired with one that really did. Otherwise it's paired with one that differs only as approved, if there is one. A row is labeled "agrees" just when its case did. That the two cases are similar is only tested.
 
 ## What's only tested
-- Splitting the CSV, and reading a cell as a number, a date or text. The proofs take a cell's value from the program's own reader. Every short run of digits, commas and signs is tried against a plain model of the forms.
+- Splitting the CSV, skipping its empty rows and columns, and reading a cell as a number, a date or text. That includes reading `1,200` or `£5` as text if no option names its form. Every short run of digits, commas and signs is tried against a plain model of the forms.
 - That rewriting numbers and dates in a named form changes no count, group, condition or total. Generated runs and 100,000 cases are compared before and after. Which signs and orders are refused is only tested too.
-- Which approval files are refused, and which reason and place go with each approval.
-- Reading a condition's words, and so that one copied from a pattern applies to just the cases that the pattern covers. The proofs take a condition from the program's own reader. Every wording is written and read back, and so are generated names and values.
+- Which approval files are refused, which reason goes with each approval, and that approvals keep the order of their rows.
+- Reading a condition's words, and so that one copied from a pattern applies to just the cases that the pattern covers. Every wording is written and read back, and so are generated names and values.
 - The counts and samples of APPROVED BUT UNCHANGED.
 - That `--by` changes nothing else in the report, the list or the exit code, which names it refuses, and which sections and columns it prints.
-- Which cases meet a term, since the proofs use the program's own test for that. Every wording of a term is tried against an independent reading of its words.
+- Which cases meet a term. Every wording of a term is tried against an independent reading of its words.
 - That each step is handed the right input, that the proved figures are printed in the right places and words, and the exit code. Generated runs have every line of the report and every row of the list recounted by a plain model. They include dates, blanks, decimals, percentages, changes of text and of dates, exported forms, approvals for one case, by condition, percentage or rate, or in several files, and results that either system lacks. Others draw the columns and what's ignored, and check that each result is compared or named. A script recounts the patterns, five `--by` sections and a hundred approvals in 100,000 cases.
 - That a value with quotes or unseen characters can be read back from the report just as it was written.
 - That the search finds planted faults, even beside patchy ones or in a plan that tries every combination, keeps to the options' limits and leaves random errors unexplained.
