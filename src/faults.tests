@@ -1,0 +1,78 @@
+// Runs the real main on plain faults, and expects the report to name each one by itself.
+import time
+import server/scenarios { run_command, write_file }
+import ./main
+
+// A case's inputs as CSV, and its old and new result.
+data Row { inputs: Text, was: Text = "100", now: Text }
+
+fn write_files(inputs: Str, field: Str, rows: [Row]) {
+  var cases = "id,{inputs}\n", before = "id,{field}\n", after = "id,{field}\n"
+  for at, row in rows {
+    cases.add("{at + 1},{row.inputs}\n")
+    before.add("{at + 1},{row.was}\n")
+    after.add("{at + 1},{row.now}\n")
+  }
+
+  write_file("cases", cases)
+  write_file("old", before)
+  write_file("new", after)
+}
+
+// Returns each entry of PATTERNS, without its samples.
+fn patterns(options: Str = "") -> List<Text> {
+  result = run_command("cases old new --samples 0 {options}")
+  expect result.exit_code == 1
+  section = result.stdout.cut_text("PATTERNS\n").1 else return []
+  section.cut_text("UNEXPLAINED").0.trim_end().split_text("\n\n").map(entry => copy entry)
+}
+
+// Words a pattern that explains every case that it covers.
+fn exact_pattern(rank: Int, headline: Str, cases: Int, total: Str) -> Text {
+  """
+    {rank}. {headline}
+       Explains {cases} mismatches{total}.
+       Covers {cases} cases: {cases} disagreeing, 0 agreeing.
+    """
+}
+
+fn days_of_2026() -> List<time.Date> {
+  new_year = time.Date { year: 2026, month: 1, day: 1 }
+  List.filled_by(365, days => new_year.plus_days(days) else panic("it's in 2026"))
+}
+
+// February's renewals with two sites are wrong, and so is each `nth` case if it's a renewal.
+fn write_renewals(regions: [Str], days: [time.Date], nth: Int) {
+  var rows = List<Row>()
+  for kind in ["new", "renewal", "transfer"] {
+    for sites in 1..=5 {
+      for region in regions {
+        for filed in days {
+          is_struck = (sites == 2 and filed.month == 2) or (rows.size + 1) % nth == 0
+          now = if kind == "renewal" and is_struck { "125" } else { "100" }
+          rows.push(Row { inputs: "{kind},{sites},{region},{filed}", now })
+        }
+      }
+    }
+  }
+
+  write_files("type,sites,region,filed", "fee", rows)
+}
+
+const february_renewals =
+  `fee is higher by 25 when type is "renewal" and sites is 2 and filed is in February`
+
+test "February's renewals are named, though one in nine of the others is wrong too" with scenarios {
+  set_time_limit(120s)
+  scenarios.run(main.main, autostart: false, () => {
+    write_renewals(["north", "south", "east", "west"], days_of_2026(), 9)
+    expect patterns() == [exact_pattern(1, february_renewals, 112, ", totaling +2,800 (+25 each)")]
+  })
+}
+
+test "they're named in a small plan, where one in three of the others is wrong" with scenarios {
+  scenarios.run(main.main, autostart: false, () => {
+    write_renewals(["north"], days_of_2026().filter(date => date.month <= 4 and date.day <= 20), 3)
+    expect patterns() == [exact_pattern(1, february_renewals, 20, ", totaling +500 (+25 each)")]
+  })
+}
