@@ -183,6 +183,25 @@ test "an exact fault is found wherever a patchy one lies, and however patchy it 
   expect found == ["fee is higher by 1 when {exact.wording}", "some unexplained"]
 }
 
+// Each bit of `shared` gives the occasional fault one of the exact one's terms. At 60% it's common
+// enough to be stated too.
+test "an exact fault is named in full, whichever of its terms an occasional one shares" {
+  set_time_limit(120s)
+  (shared, percent, is_range) = (each(1..7), each(5, 10, 30, 60), each(false, true))
+  found = discovered(filing => {
+    last = if is_range { filing.turnover >= 70_000 } else { filing.sites == 2 }
+    met = [filing.kind == "renewal", filing.filed.month == 2, last]
+    is_near = [0, 1, 2].all(at => met[at] or (shared >> at) % 2 == 0)
+    Int(met.all(each => each) or (is_near and filing.luck < percent))
+  }, 20_000, seed: shared)
+
+  last_term = if is_range { "turnover is at least 70000" } else { "sites is 2" }
+  expect found.has(
+    "fee is higher by 1 when kind is \"renewal\" and filed is in February and {last_term}"
+  )
+  if percent < 50 { expect found[1..] == ["some unexplained"] }
+}
+
 // Makes 8 cases of every combination of the inputs, as a test plan would. Each input has as many
 // values as `sizes` says. Returns how many mismatches the search leaves unexplained.
 fn unexplained_in_plan(sizes: [Int], is_wrong: fn([Int]) -> Bool) -> Int {
