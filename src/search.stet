@@ -29,7 +29,7 @@ pub fn propose(compared: Study, mismatches: [Mismatch], limits: Limits) -> List<
     var search = Search.of(compared, all_features, group, limits)
     while search.next() is some(found) {
       search.set_aside(found)
-      if search.is_patchy(found) { continue }
+      if search.grade(found) == :patchy { continue }
       terms = found.cuts.map(cut => all_features[cut.feature].term(cut.relation, cut.code))
       condition = Condition { terms: terms.sorted_by(term => term.input) }
       proposals.push(Proposal { symptom: group.symptom, condition })
@@ -46,6 +46,9 @@ data Cut { feature: Size, relation: Relation, code: Size }
 data Candidate { cuts: List<Cut>, tally: Tally, score: F64 }
 
 fn Candidate.is_sharp(self) -> Bool { @tally.mismatches_reach(sharp_percent) }
+
+// How many of a condition's cases have a mismatch, from best to worst. A patchy one isn't stated.
+type Grade = sharp | broad | patchy
 
 type Search {
   features: [Feature],
@@ -94,22 +97,46 @@ fn Search.passes(self, case: Size, cuts: [Cut]) -> Bool {
 
 fn Search.covered(self, cuts: [Cut]) -> List<Size> { @open.filter(case => @passes(case, cuts)) }
 
-// A patchy condition may take in an exact fault, which stands out among that condition's own cases.
+// The best finalist may be just a sliver of a fault that's hidden inside the strongest one.
 fn Search.next(self) -> Candidate? {
-  found = try @best()
-  if not @is_patchy(found) { return found }
-  inside = Search { ..self, open: @covered(found.cuts), whole: found.tally }
-  cuts = inside.best()?.cuts else return found
-  inner = @candidate(cuts, tally_of(@roles, @covered(cuts)))
-  if @is_beyond_chance(inner) and not @is_patchy(inner) { inner } else { found }
+  finalists = @finalists()
+  var leads: List<Candidate> = [try finalists.first()]
+  leads.push_unique(try finalists.min_by(candidate => -candidate.score))
+  leads.map(lead => @refined(lead)).min_by(candidate => @rank(candidate))
 }
 
-fn Search.is_patchy(self, candidate: Candidate) -> Bool {
-  not candidate.tally.mismatches_reach(@limits.min_share)
+// A condition that's only true of some of its cases may take in a plainer fault, which stands out
+// among those cases. Returns that fault if there is one, or else `found`.
+fn Search.refined(self, take found: Candidate) -> Candidate {
+  if @grade(found) == :sharp { return found }
+  var inner = @best_within(found) else return found
+  if inner.tally.clean < found.tally.clean { inner = @refined(inner) }
+  if Int(@grade(inner)) < Int(@grade(found)) { inner } else { found }
 }
 
-fn Search.best(self) -> Candidate? {
-  if @whole.targets < @limits.min_cases { return none }
+fn Search.best_within(self, outer: Candidate) -> Candidate? {
+  inside = Search { ..self, open: @covered(outer.cuts), whole: outer.tally }
+  cuts = try inside.finalists().first()?.cuts
+
+  // The fault may need the outer cuts too, though they tell nothing apart inside.
+  joined = @pruned(outer.cuts + cuts)
+  inner = if joined.cuts.size <= @limits.max_terms { joined } else { @counted(cuts) }
+  if @is_beyond_chance(inner) { inner } else { none }
+}
+
+fn Search.grade(self, candidate: Candidate) -> Grade {
+  if not candidate.tally.mismatches_reach(@limits.min_share) { return :patchy }
+  if candidate.is_sharp() { :sharp } else { :broad }
+}
+
+// The lowest is the best.
+fn Search.rank(self, candidate: Candidate) -> (Int, F64) {
+  (Int(@grade(candidate)), -candidate.score)
+}
+
+// Returns the conditions that are beyond chance, with the best first.
+fn Search.finalists(self) -> List<Candidate> {
+  if @whole.targets < @limits.min_cases { return [] }
   everything = @candidate([], @whole)
   var beam: List<Candidate> = [everything], finalists: List<Candidate> = [everything]
   for _ in 0..@limits.max_terms {
@@ -119,7 +146,7 @@ fn Search.best(self) -> Candidate? {
   }
 
   finalists.retain(candidate => @is_beyond_chance(candidate))
-  finalists.min_by(candidate => (@is_patchy(candidate), not candidate.is_sharp(), -candidate.score))
+  finalists.sorted_by(candidate => @rank(candidate))
 }
 
 fn Search.is_beyond_chance(self, candidate: Candidate) -> Bool {
@@ -151,6 +178,10 @@ fn Search.candidate(self, take cuts: List<Cut>, tally: Tally) -> Candidate {
   var score = gain(tally, @whole)
   for cut in cuts { score -= @price(cut) }
   Candidate { cuts, tally, score }
+}
+
+fn Search.counted(self, cuts: [Cut]) -> Candidate {
+  @candidate(cuts, tally_of(@roles, @covered(cuts)))
 }
 
 // Where two terms fit equally well, the plainer one costs less.
@@ -228,28 +259,28 @@ fn Search.best_code(self, by_code: [Tally], relation: Relation) -> (Size, Tally)
 }
 
 // A cut was chosen before the later ones were known. So this fits each threshold again beside the
-// other cuts, and then drops each cut that no longer gains its price.
+// other cuts, and then prunes them.
 fn Search.tidied(self, candidate: Candidate) -> Candidate {
-  var cuts = candidate.cuts, tally = candidate.tally
+  var cuts = candidate.cuts
   for at in 0..cuts.size {
     if cuts[at].relation is :equal | :not_equal { continue }
     by_code = @histogram(@features[cuts[at].feature], @covered(without(cuts, at)))
-    if @best_code(by_code, cuts[at].relation) is some((code, passing)) {
-      (cuts[at].code, tally) = (code, passing)
-    }
+    if @best_code(by_code, cuts[at].relation) is some((code, _)) { cuts[at].code = code }
   }
 
-  var at = 0
-  while at < cuts.size {
-    wider = tally_of(@roles, @covered(without(cuts, at)))
-    if gain(tally, wider) > @price(cuts[at]) + evidence.margin(tally, wider) {
-      at += 1
-    } else {
-      (cuts, tally, at) = (without(cuts, at), wider, 0)
-    }
+  @pruned(cuts)
+}
+
+// Drops each cut that doesn't gain its price beside the others.
+fn Search.pruned(self, cuts: [Cut]) -> Candidate {
+  var found = @counted(cuts), at = 0
+  while at < found.cuts.size {
+    wider = @counted(without(found.cuts, at))
+    needed = @price(found.cuts[at]) + evidence.margin(found.tally, wider.tally)
+    if gain(found.tally, wider.tally) > needed { at += 1 } else { (found, at) = (wider, 0) }
   }
 
-  @candidate(cuts, tally)
+  found
 }
 
 fn without(cuts: [Cut], at: Size) -> List<Cut> {

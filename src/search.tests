@@ -202,6 +202,17 @@ test "an exact fault is named in full, whichever of its terms an occasional one 
   if percent < 50 { expect found[1..] == ["some unexplained"] }
 }
 
+// In the last of these runs, chance makes one day of February look like a fault of its own.
+test "an exact fault inside an occasional one is one pattern, however the cases fall" {
+  set_time_limit(120s)
+  (seed, percent) = (each(0..15), each(10, 30))
+  found = discovered(filing => {
+    Int(filing.is_february_renewal() or (filing.kind == "renewal" and filing.luck < percent))
+  }, 20_000, seed: seed)
+
+  expect found == ["fee is higher by 1 when {Exact.february_renewal.wording}", "some unexplained"]
+}
+
 // Makes 8 cases of every combination of the inputs, as a test plan would. Each input has as many
 // values as `sizes` says. Returns how many mismatches the search leaves unexplained.
 fn unexplained_in_plan(sizes: [Int], is_wrong: fn([Int]) -> Bool) -> Int {
