@@ -76,3 +76,38 @@ test "they're named in a small plan, where one in three of the others is wrong" 
     expect patterns() == [exact_pattern(1, february_renewals, 20, ", totaling +500 (+25 each)")]
   })
 }
+
+// Gives each of the codes P0, P1 and so on the same number of cases.
+fn write_codes(codes: Size, cases: Size, is_wrong: fn(Int) -> Bool) {
+  write_files("code", "fee", List.filled_by(codes * cases, at => {
+    Row { inputs: "P{at / cases}", now: if is_wrong(at / cases) { "105" } else { "100" } }
+  }))
+}
+
+fn code_pattern(rank: Int, code: Int, cases: Int) -> Text {
+  headline = "fee is higher by 5 when code is \"P{code}\""
+  exact_pattern(rank, headline, cases, ", totaling +{5 * cases} (+5 each)")
+}
+
+test "each wrong code is named, even if half of the codes are wrong" with scenarios {
+  (codes, cases) = each((20, 10), (500, 15))
+  scenarios.run(main.main, autostart: false, () => {
+    write_codes(codes, cases, code => code % 2 == 1)
+    expect patterns() == List.filled_by(codes / 2, at => code_pattern(at + 1, 2 * at + 1, cases))
+  })
+}
+
+test "twelve wrong codes of twenty are twelve patterns, which blame no sound code" with scenarios {
+  scenarios.run(main.main, autostart: false, () => {
+    write_codes(20, 10, code => code < 12)
+    expect patterns() == List.filled_by(12, code => code_pattern(code + 1, code, 10))
+  })
+}
+
+test "eighteen wrong codes of twenty are one pattern, which fits them exactly" with scenarios {
+  scenarios.run(main.main, autostart: false, () => {
+    write_codes(20, 10, code => code < 18)
+    headline = `fee is higher by 5 when code is not "P18" and code is not "P19"`
+    expect patterns() == [exact_pattern(1, headline, 180, ", totaling +900 (+5 each)")]
+  })
+}
