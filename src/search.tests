@@ -25,13 +25,14 @@ fn discovered(
   count: Int = 2000,
   limits: Limits = Limits {},
   seed: Int = 1,
+  prefix: Str = "",  // It goes before each turnover, to make a code of it.
 ) -> List<Text> {
   var rng = random.new(seed), cases = "id,kind,filed,sites,region,turnover\n"
   var before = "id,fee\n", after = "id,fee\n"
   for id in 0..count {
     filing = random_filing(edit rng)
     cases.add(
-      "{id},{filing.kind},{filing.filed},{filing.sites},{filing.region},{filing.turnover}\n"
+      "{id},{filing.kind},{filing.filed},{filing.sites},{filing.region},{prefix}{filing.turnover}\n"
     )
     before.add("{id},100\n")
     after.add("{id},{100 + fault(filing)}\n")
@@ -282,4 +283,80 @@ test "an exact fault is found at the top of a patchy one's range" {
   })
 
   expect found == ["fee is higher by 1 when turnover is at least {mark}", "some unexplained"]
+}
+
+type CodeCount = Int where 6 <= it <= 60
+type CasesEach = Int where 4 <= it <= 12
+
+test "whichever codes are wrong, the patterns cover all of those and no others" (
+  codes: CodeCount,
+  fewest: CasesEach,
+  percent: Percent,
+  max_terms: ValueCount,
+  is_numeric: Bool,
+  seed: u16,
+) {
+  var rng = random.new(seed), cases = "id,code\n", before = "id,fee\n", after = "id,fee\n"
+  wrong = List.filled_by(codes, _ => rng.below(100) < percent)
+  for code, is_wrong in wrong {
+    for turn in 0..fewest + rng.below(4) {
+      cases.add("{code}/{turn},{if is_numeric { "" } else { "P" }}{code}\n")
+      before.add("{code}/{turn},100\n")
+      after.add("{code}/{turn},{100 + Int(is_wrong)}\n")
+    }
+  }
+
+  compared = study_of(cases, before, after)
+  mismatches = groups.classify(compared)
+  found = findings.assign(compared, mismatches, propose(compared, mismatches, Limits { max_terms }))
+  expect found.unexplained.size == 0
+  expect found.patterns.sum(pattern => pattern.coverage.agreeing) == 0
+  if not is_numeric and wrong.count(each => not each) <= max_terms {
+    expect found.patterns.size == 1
+  }
+}
+
+// The hundred turnovers serve as a table of codes, in which every other one is wrong.
+fn Filing.has_wrong_code(self) -> Bool { @turnover % 2000 == 1000 }
+
+fn wrong_codes(beside: Str) -> List<Text> {
+  List.filled_by(50, at => "fee is higher by 1 when {beside}turnover is \"P{2000 * at + 1000}\"")
+}
+
+// The rarest code has five cases. With many more random errors, chance could explain those.
+test "wrong codes are named among other inputs and random errors" {
+  (seed, percent) = (each(0..3), each(1, 5))
+  found = discovered(filing => {
+    Int(filing.has_wrong_code() or filing.luck < percent)
+  }, 1500, seed: seed, prefix: "P")
+
+  expect found.sorted() == (wrong_codes("") + ["some unexplained"]).sorted()
+}
+
+test "codes that are only wrong for one kind of filing are named with it" {
+  found = discovered(filing => { Int(filing.has_wrong_code() and filing.kind == "new") }, each(
+    3000,
+    9000,
+  ), prefix: "P")
+
+  expect found.sorted() == wrong_codes(`kind is "new" and `).sorted()
+}
+
+test "a gap in a range makes two patterns, and not one for each value" {
+  expect discovered(filing => Int(filing.turnover < 40_000 or filing.turnover > 43_000)) == [
+    "fee is higher by 1 when turnover is at least 44000",
+    "fee is higher by 1 when turnover is at most 39000",
+  ]
+}
+
+test "a code isn't named because chance made all of its cases wrong" {
+  (codes, cases_each, percent) = (each(20, 500), each(3, 5, 15), each(10, 50, 80))
+  var rng = random.new(1), cases = "id,code\n", before = "id,fee\n", after = "id,fee\n"
+  for id in 0..codes * cases_each {
+    cases.add("{id},P{id % codes}\n")
+    before.add("{id},100\n")
+    after.add("{id},{100 + Int(rng.below(100) < percent)}\n")
+  }
+
+  expect patterns_in(cases, before, after) == ["some unexplained"]
 }
