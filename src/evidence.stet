@@ -40,10 +40,17 @@ pub fn Tally.mismatches_reach(self, percent: Int) -> Bool {
   (@targets + @others) * 100 >= @cases() * percent
 }
 
+// Nearly all of the cases have a mismatch.
+pub fn Tally.is_sharp(self) -> Bool { @mismatches_reach(95) }
+
+pub fn Tally.is_denser_than(self, other: Tally) -> Bool {
+  @targets * other.cases() > other.targets * @cases()
+}
+
 // Returns how much likelier the targets' places are if `part` has a higher rate of them than the
 // rest of `whole`, as a log-likelihood ratio. It's 0 if the rate isn't higher.
 pub fn gain(part: Tally, whole: Tally) -> F64 {
-  if part.targets * whole.cases() <= whole.targets * part.cases() { return 0.0 }
+  if not part.is_denser_than(whole) { return 0.0 }
   log_likelihood(part) + log_likelihood(whole.minus(part)) - log_likelihood(whole)
 }
 
@@ -59,11 +66,18 @@ fn n_log_n(n: Int) -> F64 {
 // more than this to be worth stating.
 pub fn price(choices: Int) -> F64 { F64(choices).ln() }
 
+// The same, for the best way to choose `chosen` of `among` values.
+pub fn subset_price(chosen: Int, among: Int) -> F64 {
+  -log_likelihood(Tally { targets: chosen, clean: among - chosen })
+}
+
+pub const full_margin = price(100)
+
 // Returns the gain that `part` needs beyond its price. Chance often makes a sliver of the targets,
 // or a part that mixes them with other cases, so those need evidence that's 100 times stronger.
 pub fn margin(part: Tally, whole: Tally) -> F64 {
   is_clear_cut = part.targets == part.cases() and part.targets * 2 >= whole.targets
-  if is_clear_cut { 0.0 } else { price(100) }
+  if is_clear_cut { 0.0 } else { full_margin }
 }
 
 test "a perfect split of a fair coin gains one bit for each case" {

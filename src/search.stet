@@ -8,6 +8,7 @@ import ./features { Feature }
 import ./findings { Proposal }
 import ./groups { Group, Mismatch }
 import ./study { Case, Study }
+import ./tables { Entry }
 
 pub type Count = Int where it >= 1
 pub type Percent = Int where 1 <= it <= 100
@@ -16,20 +17,12 @@ pub data Limits { max_terms: Count = 3, min_cases: Count = 3, min_share: Percent
 
 const beam_width = 12
 
-// A condition is sharp if nearly all of its cases have a mismatch. A sharp one is taken before any
-// other, so that two faults come out as two patterns, and not as the little that they share.
-const sharp_percent = 95
-
-// Takes the best condition for a group, and searches again for the mismatches that it leaves. A
-// condition that's too patchy to state is set aside all the same, or it would hide smaller faults.
 pub fn propose(compared: Study, mismatches: [Mismatch], limits: Limits) -> List<Proposal> {
   all_features = features.of(compared)
   var proposals = List<Proposal>()
   for group in groups.gather(mismatches) {
     var search = Search.of(compared, all_features, group, limits)
-    while search.next() is some(found) {
-      search.set_aside(found)
-      if search.grade(found) == :patchy { continue }
+    for found in search.run() {
       terms = found.cuts.map(cut => all_features[cut.feature].term(cut.relation, cut.code))
       condition = Condition { terms: terms.sorted_by(term => term.input) }
       proposals.push(Proposal { symptom: group.symptom, condition })
@@ -45,9 +38,9 @@ data Cut { feature: Size, relation: Relation, code: Size }
 // The score is the gain less the price of the cuts.
 data Candidate { cuts: List<Cut>, tally: Tally, score: F64 }
 
-fn Candidate.is_sharp(self) -> Bool { @tally.mismatches_reach(sharp_percent) }
-
-// How many of a condition's cases have a mismatch, from best to worst. A patchy one isn't stated.
+// How many of a condition's cases have a mismatch, from best to worst. A sharp one is taken before
+// any other, so that two faults come out as two patterns, and not as the little that they share. A
+// patchy one isn't stated.
 type Grade = sharp | broad | patchy
 
 type Search {
@@ -85,6 +78,18 @@ fn tally_of(roles: [Role], cases: [Size]) -> Tally {
   tally
 }
 
+// Takes the best condition for a group, and searches again for the mismatches that it leaves. A
+// condition that's too patchy to state is set aside all the same, or it would hide smaller faults.
+fn Search.run(edit self) -> List<Candidate> {
+  var stated = List<Candidate>()
+  loop {
+    faults = @next()
+    if faults.is_empty() { return stated }
+    for found in faults { @set_aside(found) }
+    stated.append(faults.filter(found => @grade(found) != :patchy))
+  }
+}
+
 // Explained cases stop counting, so that a later condition can't take credit for them.
 fn Search.set_aside(edit self, found: Candidate) {
   @open = @open.filter(case => @roles[case] != :target or not @passes(case, found.cuts))
@@ -98,35 +103,83 @@ fn Search.passes(self, case: Size, cuts: [Cut]) -> Bool {
 fn Search.covered(self, cuts: [Cut]) -> List<Size> { @open.filter(case => @passes(case, cuts)) }
 
 // The best finalist may be just a sliver of a fault that's hidden inside the strongest one.
-fn Search.next(self) -> Candidate? {
+fn Search.next(self) -> List<Candidate> {
   finalists = @finalists()
-  var leads: List<Candidate> = [try finalists.first()]
-  leads.push_unique(try finalists.min_by(candidate => -candidate.score))
-  leads.map(lead => @refined(lead)).min_by(candidate => @rank(candidate))
+  strongest = finalists.min_by(each => -each.score) else return @wrong_entries(@counted([]))
+  best = @refined(finalists[0])
+  if strongest == finalists[0] { return best }
+  hidden = @refined(strongest)
+  if @rank(hidden[0]) < @rank(best[0]) { hidden } else { best }
 }
 
-// A condition that's only true of some of its cases may take in a plainer fault, which stands out
-// among those cases. Returns that fault if there is one, or else `found`.
-fn Search.refined(self, take found: Candidate) -> Candidate {
-  if @grade(found) == :sharp { return found }
-  var inner = @best_within(found) else return found
-  if inner.tally.clean < found.tally.clean { inner = @refined(inner) }
-  if Int(@grade(inner)) < Int(@grade(found)) { inner } else { found }
+// A condition that's only true of some of its cases may take in plainer faults, which stand out
+// among those cases. Returns those if there are any, or else just `found`.
+fn Search.refined(self, found: Candidate) -> List<Candidate> {
+  entries = if found.tally.clean > 0 { @wrong_entries(found) } else { List<Candidate>() }
+  if entries.is_empty() and @grade(found) == :sharp { return [found] }
+
+  // One condition, such as a range, is plainer than the entries that it takes in.
+  if @best_within(found) is some(inner)
+      and entries.all(entry => entry.tally.targets < inner.tally.targets) {
+    parts: List<Candidate> = if inner.tally.clean < found.tally.clean {
+      @refined(inner)
+    } else {
+      [inner]
+    }
+
+    if parts.all(part => replaces(@grade(part), @grade(found))) { return parts }
+  }
+
+  if entries.is_empty() { [found] } else { entries }
+}
+
+table replaces(inner: Grade, outer: Grade) -> Bool {
+  :sharp | _       => true
+  :broad | :patchy => true
+  _      | _       => false
 }
 
 fn Search.best_within(self, outer: Candidate) -> Candidate? {
   inside = Search { ..self, open: @covered(outer.cuts), whole: outer.tally }
-  cuts = try inside.finalists().first()?.cuts
+  for finalist in inside.finalists() {
+    // It takes firm evidence to narrow a condition that could be stated as it is.
+    if @grade(outer) != :patchy and finalist.score <= evidence.full_margin { continue }
 
-  // The fault may need the outer cuts too, though they tell nothing apart inside.
-  joined = @pruned(outer.cuts + cuts)
-  inner = if joined.cuts.size <= @limits.max_terms { joined } else { @counted(cuts) }
-  if @is_beyond_chance(inner) { inner } else { none }
+    // The fault may need the outer cuts too, though they tell nothing apart inside.
+    joined = @pruned(outer.cuts[..] + finalist.cuts)
+    inner = if joined.cuts.size <= @limits.max_terms { joined } else { @counted(finalist.cuts) }
+    if @is_beyond_chance(inner) and inner.tally.is_denser_than(outer.tally) { return inner }
+  }
+
+  none
+}
+
+// If one feature decides which of `outer`'s cases are wrong, returns a condition for each of its
+// wrong values.
+fn Search.wrong_entries(self, outer: Candidate) -> List<Candidate> {
+  cases = @covered(outer.cuts)
+  var faults = List<(Size, tables.Fault)>()
+  for at, feature in @features {
+    if not feature.relations().has(:equal) { continue }
+    fault = tables.fault_in(@histogram(feature, cases), outer.tally, @input_count) else continue
+    faults.push((at, fault))
+  }
+
+  (feature, fault) = faults.min_by(each => -each.1.score) else return []
+
+  // A sharp condition is only worth splitting if it blames values that couldn't be a pattern.
+  if @grade(outer) == :sharp and fault.rest.mismatches_reach(@limits.min_share) { return [] }
+  entries = fault.wrong.filter(entry => entry.tally.targets >= @limits.min_cases)
+  found = parallel.map(entries, entry => {
+    @pruned(outer.cuts + [Cut { feature, relation: :equal, code: entry.code }], kept: 1)
+  })
+
+  found.filter(each => each.cuts.size <= @limits.max_terms and @grade(each) != :patchy)
 }
 
 fn Search.grade(self, candidate: Candidate) -> Grade {
   if not candidate.tally.mismatches_reach(@limits.min_share) { return :patchy }
-  if candidate.is_sharp() { :sharp } else { :broad }
+  if candidate.tally.is_sharp() { :sharp } else { :broad }
 }
 
 // The lowest is the best.
@@ -152,7 +205,7 @@ fn Search.finalists(self) -> List<Candidate> {
 fn Search.is_beyond_chance(self, candidate: Candidate) -> Bool {
   tally = candidate.tally
   if candidate.cuts.is_empty() {
-    return candidate.is_sharp() and tally.targets * 2 > tally.cases()
+    return tally.is_sharp() and tally.targets * 2 > tally.cases()
   }
 
   candidate.score > evidence.margin(tally, @whole) and tally.targets >= @limits.min_cases
@@ -166,7 +219,7 @@ fn Search.most_promising(self, take candidates: List<Candidate>) -> List<Candida
   candidates.sort_by(candidate => -candidate.score)
   var kept = List<Candidate>(), seen = Set<(Tally, Size?)>()
   for candidate in take candidates {
-    room = if candidate.is_sharp() { 2 * beam_width } else { beam_width }
+    room = if candidate.tally.is_sharp() { 2 * beam_width } else { beam_width }
     sole_input: Size? = if candidate.cuts is [cut] { @features[cut.feature].input } else { none }
     if kept.size < room and seen.add((candidate.tally, sole_input)) { kept.push(candidate) }
   }
@@ -213,23 +266,22 @@ fn Search.extensions(self, parent: Candidate) -> List<Candidate> {
   found
 }
 
-// Returns a tally for each code. It leaves out the cases that are off the feature's scale.
-fn Search.histogram(self, feature: Feature, cases: [Size]) -> List<Tally> {
-  var by_code = List.filled(feature.code_count() + 1, Tally {})
-  for case in cases { by_code[feature.codes[case]].add(@roles[case]) }
-  by_code.truncate(feature.code_count())
-  by_code
+// Returns an entry for each code that the cases have, in order. It leaves out the cases that are
+// off the feature's scale.
+fn Search.histogram(self, feature: Feature, cases: [Size]) -> List<Entry> {
+  var entries = List.filled_by(feature.code_count() + 1, code => Entry { code, tally: Tally {} })
+  for case in cases { entries[feature.codes[case]].tally.add(@roles[case]) }
+  entries.retain(entry => entry.code < feature.code_count() and entry.tally.cases() > 0)
+  entries
 }
 
 // Returns the code whose cut gains the most, and the tally of the cases that pass it. Even one that
 // gains nothing may be worth trying, since a fault may show only in two inputs together.
-fn Search.best_code(self, by_code: [Tally], relation: Relation) -> (Size, Tally)? {
-  var total = Tally {}
-  for tally in by_code { total = total.plus(tally) }
-
+fn Search.best_code(self, by_code: [Entry], relation: Relation) -> (Size, Tally)? {
+  total = tables.total(by_code)
   var best: (Size, Tally)? = none, best_gain = 0.0, below = Tally {}, last_weighed = Tally {}
-  for code, here in by_code {
-    if here.cases() == 0 { continue }
+  for entry in by_code {
+    (code, here) = (entry.code, entry.tally)
     passing = match relation {
       :equal => here
       :not_equal => total.minus(here)
@@ -271,10 +323,10 @@ fn Search.tidied(self, candidate: Candidate) -> Candidate {
   @pruned(cuts)
 }
 
-// Drops each cut that doesn't gain its price beside the others.
-fn Search.pruned(self, cuts: [Cut]) -> Candidate {
+// Drops each cut that doesn't gain its price beside the others, except for the last `kept`.
+fn Search.pruned(self, cuts: [Cut], kept: Size = 0) -> Candidate {
   var found = @counted(cuts), at = 0
-  while at < found.cuts.size {
+  while at < found.cuts.size - kept {
     wider = @counted(without(found.cuts, at))
     needed = @price(found.cuts[at]) + evidence.margin(found.tally, wider.tally)
     if gain(found.tally, wider.tally) > needed { at += 1 } else { (found, at) = (wider, 0) }
