@@ -111,3 +111,27 @@ test "eighteen wrong codes of twenty are one pattern, which fits them exactly" w
     expect patterns() == [exact_pattern(1, headline, 180, ", totaling +900 (+5 each)")]
   })
 }
+
+test "values that doubled aren't said to be higher by 10%" with scenarios {
+  rows = List.filled(10, Row { inputs: "renewal", was: "0.0400", now: "0.0440" })
+    + List.filled(10, Row { inputs: "renewal", was: "0.0500", now: "0.0550" })
+    + List.filled(15, Row { inputs: "new", was: "0.0100", now: "0.0200" })
+    + List.filled(40, Row { inputs: "transfer", was: "0.0300", now: "0.0300" })
+  scenarios.run(main.main, autostart: false, () => {
+    write_files("type", "fee", rows)
+    expect patterns() == [
+      exact_pattern(
+        1,
+        `fee is higher by 10% when type is "renewal"`,
+        20,
+        ", totaling +0.09 (from +0.004 to +0.005)",
+      ),
+      exact_pattern(
+        2,
+        `fee is higher by 0.01 when type is "new"`,
+        15,
+        ", totaling +0.15 (+0.01 each)",
+      ),
+    ]
+  })
+}

@@ -69,6 +69,23 @@ test "a common percentage doesn't take in what only fits it for being under a ce
     == ["3: fee is higher by 2%", "1: fee is higher by under 0.01"]
 }
 
+test "a percentage takes in a rounded cent only if that's within a tenth of it" {
+  expect grouped("100>110 200>220 300>330 12.39>13.62 0.22>0.24 0.12>0.13 0.09>0.10")
+    == ["5: fee is higher by 10%", "2: fee is higher by 0.01 to under 0.10"]
+}
+
+test "10% takes in 9% and 11%, and nothing beyond" {
+  expect grouped("1>1.1 2>2.2 3>3.3 0.909090909090909091>1.009090909090909091").size == 1
+  expect grouped("1>1.1 2>2.2 3>3.3 0.909090909090909090>1.009090909090909090").size == 2
+  expect grouped("1>1.1 2>2.2 3>3.3 0.111111111111111111>0.121111111111111111").size == 1
+  expect grouped("1>1.1 2>2.2 3>3.3 0.111111111111111112>0.121111111111111112").size == 2
+}
+
+test "a share that's far from the nearest step of 0.1% has no percentage" {
+  expect grouped("1>1.0014 2>2.0028 3>3.0042") == ["3: fee is higher by under 0.01"]
+  expect grouped("1>1.0011 2>2.0018 3>3.0033") == ["3: fee is higher by 0.1%"]
+}
+
 test "a huge percentage is tried on a huge value without overflow" {
   tiny = "0.000000000000000001>1 0.000000000000000002>2 0.000000000000000003>3"
   expect grouped("{tiny} 900000000000>900000000001").size == 2
