@@ -142,7 +142,8 @@ pub fn is_change(was: Str, now: Str, words: Str) -> Bool {
     [low, "to", "under", high] =>
       stated(low) <= size < stated(high) and stated(high) == 10 * stated(low)
     [share] if share.ends_with("%") => {
-      (size * 100_000 - before.abs() * stated(share.trim_suffix("%"))).abs() <= 10 * 100_000
+      comes_to = before.abs() * stated(share.trim_suffix("%"))
+      (size * 100_000 - comes_to).abs() <= min(10 * 100_000, comes_to / 10)
     }
     [exact] => size == stated(exact)
     else => panic("unknown size: {words}")

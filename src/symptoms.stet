@@ -9,7 +9,7 @@ pub type Direction = higher | lower
 // How far the new value is from the old, whichever the direction.
 pub type Extent =
   | exactly(Amount)
-  | per_thousand(i128)  // of the old value, to within a cent
+  | per_thousand(i128)  // of the old value, to within both a cent and a tenth of itself
   | band(low: Amount)   // from a power of ten up to the next, or from 0 up to a cent
 
 pub type Symptom =
@@ -51,6 +51,7 @@ spec fn Extent.fits(self, difference: Difference, size: Int) -> Bool {
     :per_thousand(rate) => {
       difference.before.value is :number(was)
         and -cent * 1000 <= size * 1000 - max(was, -was) * rate <= cent * 1000
+        and max(was, -was) * rate * 9 <= size * 10_000 <= max(was, -was) * rate * 11
     }
     :band(low) => low <= size < if low == 0 { cent } else { low * 10 }
   }
