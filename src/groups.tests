@@ -30,9 +30,9 @@ test "errors in proportion to the old value are one group" {
     == ["5: fee is higher by 2.5%"]
 }
 
-test "a percentage of small fees is one group, though each was rounded to the cent" {
+test "a percentage of small fees is one group, unless rounding to the cent changed it too much" {
   expect grouped("9>9.18 8>8.16 7>7.14 6>6.12 5.25>5.36 2.40>2.45 1.20>1.22")
-    == ["7: fee is higher by 2%"]
+    == ["6: fee is higher by 2%", "1: fee is higher by 0.01 to under 0.10"]
 }
 
 type Rate = Int where 10 <= it <= 500  // per thousand
@@ -45,7 +45,7 @@ table Rounding | extra: Int {
   up           | 999
 }
 
-test "one percentage is one group, whatever the fees and however they're rounded" (
+test "one percentage is one group, of just the fees that rounding leaves within a tenth of it" (
   rate: Rate,
   fees: Fees,
   rounding: Rounding,
@@ -54,14 +54,16 @@ test "one percentage is one group, whatever the fees and however they're rounded
   // The large fees leave no doubt about the rate.
   var all_fees: List<Int> = List.filled_by(13, at => 200_000 + 1000 * at), changes = ""
   for fee in fees { all_fees.push(fee) }
+  var is_near = List<Bool>()
   for fee in all_fees {
     error = (fee * rate + rounding.extra) / 1000
+    is_near.push(9 * fee * rate <= 10_000 * error <= 11 * fee * rate)
     now = if is_lower { fee - error } else { fee + error }
     changes.add("{amounts.plain(fee * amounts.cent)}>{amounts.plain(now * amounts.cent)} ")
   }
 
-  found = gather(mismatches_of(changes)).map(group => group.symptom)
-  expect found == [:amount("fee", if is_lower { :lower } else { :higher }, :per_thousand(rate))]
+  symptom = Symptom.amount("fee", if is_lower { :lower } else { :higher }, :per_thousand(rate))
+  expect mismatches_of(changes).map(each => each.symptom == symptom) == is_near
 }
 
 test "a common percentage doesn't take in what only fits it for being under a cent" {

@@ -107,7 +107,11 @@ pub fn Symptom.is_rate_behind(self, difference: Difference) -> Bool {
     and amount % cent == 0
     and was.abs().checked_mul(rate) is some(share)
     and (amount.abs() * 1000 - share).abs() < cent * 1000
+    and is_within_a_tenth(amount.abs() * 1000, share)
 }
+
+// For a small value, a cent can be far more than what a percentage comes to.
+fn is_within_a_tenth(size: Amount, share: Amount) -> Bool { (size - share).abs() <= share / 10 }
 
 fn of_amount(difference: Difference, amount: Amount, extent: Extent) -> Symptom {
   :amount(field_of(difference), if amount > 0 { :higher } else { :lower }, extent)
@@ -140,7 +144,7 @@ fn per_thousand(difference: Difference, size: Amount) -> i128? {
   base = was.abs()
   rate = try (size * 1000).div_round(base, :half_up)  // A base of 0 has no percentages.
   is_close = (size * 1000 - base * rate).abs() <= cent * 1000
-  if rate > 0 and is_close { rate } else { none }
+  if rate > 0 and is_close and is_within_a_tenth(size * 1000, base * rate) { rate } else { none }
 }
 
 pub fn Symptom.field(self) -> Text? {
