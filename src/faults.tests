@@ -135,3 +135,19 @@ test "values that doubled aren't said to be higher by 10%" with scenarios {
     ]
   })
 }
+
+test "a dropped charge and an added one are two patterns, and neither has an amount"
+    with scenarios {
+  rows = List.filled_by(30, at => Row { inputs: "new", was: "{10 + at}", now: "" })
+    + List.filled_by(20, at => Row { inputs: "renewal", was: "", now: "{50 + at}" })
+    + List.filled(60, Row { inputs: "transfer", was: "5", now: "5" })
+  scenarios.run(main.main, autostart: false, () => {
+    write_files("type", "levy", rows)
+    expect patterns() == [
+      exact_pattern(1, `levy becomes blank when type is "new"`, 30, ""),
+      exact_pattern(2, `levy is no longer blank when type is "renewal"`, 20, ""),
+    ]
+
+    expect not run_command("cases old new").stdout.contains("TOTALS")
+  })
+}

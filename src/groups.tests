@@ -126,6 +126,15 @@ test "a common change of text has its own group" {
     == [`3: fee changes from "a" to "b"`, "2: fee has assorted changes of text"]
 }
 
+test "changes to and from a blank have groups however few they are, but a common one keeps its own" {
+  expect grouped("5> 5> 5> 7> n/a> >2026-02-27 >0 7>n/a") == [
+    `3: fee changes from "5" to ""`,
+    "2: fee becomes blank",
+    "2: fee is no longer blank",
+    "1: fee has assorted changes of text",
+  ]
+}
+
 test "dates are grouped by how many days later or earlier they are" {
   later = "2026-01-01>2026-01-02 2026-02-28>2026-03-01 2026-12-31>2027-01-01"
   expect grouped("{later} 2026-01-02>2026-01-01 2026-01-01>2026-01-11 2026-01-01>") == [
