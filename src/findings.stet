@@ -62,6 +62,7 @@ pub fn assign(compared: Study, mismatches: [Mismatch], proposals: [Proposal]) ->
   // A pattern only takes mismatches of its own group, whose cases meet its condition.
   claim every pattern in result.patterns { pattern.describes_its_mismatches(compared) }
   claim every pattern in result.patterns { groups.point_one_way(pattern.mismatches) }
+  claim every pattern in result.patterns { groups.keep_blanks_apart(pattern.mismatches) }
 
   // A mismatch is only unexplained if no proposal describes it.
   claim every each in result.unexplained {

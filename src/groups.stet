@@ -54,6 +54,27 @@ pub spec fn point_one_way(mismatches: [Mismatch]) -> Bool {
   }
 }
 
+spec fn drops_value(difference: Difference) -> Bool {
+  difference.change is :text
+    and difference.before.value != :blank
+    and difference.after.value == :blank
+}
+
+spec fn adds_value(difference: Difference) -> Bool {
+  difference.change is :text
+    and difference.before.value == :blank
+    and difference.after.value != :blank
+}
+
+// A result that became blank isn't beside one that stopped being blank.
+pub spec fn keep_blanks_apart(mismatches: [Mismatch]) -> Bool {
+  every this in mismatches {
+    every that in mismatches {
+      not (drops_value(this.difference) and adds_value(that.difference))
+    }
+  }
+}
+
 // Returns the largest group first.
 pub fn gather(mismatches: [Mismatch]) -> List<Group> {
   // Each symptom has one group, which holds all of its mismatches and no others.
@@ -69,6 +90,7 @@ pub fn gather(mismatches: [Mismatch]) -> List<Group> {
 
   claim result.sum(group => group.mismatches.size) == mismatches.size
   claim every group in result { point_one_way(group.mismatches) }
+  claim every group in result { keep_blanks_apart(group.mismatches) }
   claim every at in 1..result.size { result[at - 1].mismatches.size >= result[at].mismatches.size }
 
   by_symptom = mismatches.group_by(mismatch => mismatch.symptom)
