@@ -18,6 +18,7 @@
 12. Each case is counted in exactly one row of each `--by` section, so its counts add up to the summary's.
 13. The rest of the report, and the exit code, are as they would be without `--by`.
 14. A group's percentage is true of each of its mismatches to within a tenth, so "10%" means 9% to 11%.
+15. No group or pattern mixes results that became blank with results that stopped being blank.
 
 ## Other rules
 - An approved amount is exact, and signed as new minus old. With +5 approved, differences of +4, +12 and -5 all remain, at their full size. Two approvals never add up.
@@ -47,6 +48,7 @@
 - Quoted text in a condition is trimmed as a cell is, so `type is " renewal"` means `type is "renewal"`.
 - If inputs are named so that a pattern's own condition can be read in two ways, as with `a`, `b` and `a is 1 and b`, it's refused like any other.
 - An exact amount, a percentage, a number of days or a change of text gets its own group if at least 3 mismatches have it, and at least 1 in 20 of those in its field. A percentage is in steps of 0.1, and has to fit to within 0.01, and to within a tenth of what it comes to, unrounded. A difference in whole cents joins a common percentage that fits so and would round to it, even if another is nearer.
+- Any other change to or from a blank is grouped as `becomes blank` or `is no longer blank`, however few mismatches have it. Neither has an amount.
 - A change between text and a number or a date is grouped by that value, however it's written. The group's name has a plain form, as in `changes from "1200.00" to "n/a"`. It keeps the number's digits if all of its cells have the same, and otherwise has the shortest form, `1200`.
 - A pattern belongs to one group, so a fault that causes errors of several sizes can appear as several patterns with the same condition.
 - A condition where at least 95% of the cases have a mismatch in the field is preferred to a broader one.

@@ -153,7 +153,15 @@ pub fn is_change(was: Str, now: Str, words: Str) -> Bool {
 // A number is named by its own digits, or in its shortest form.
 fn is_change_of_text(was: Str, now: Str, words: Str) -> Bool {
   (short_was, short_now) = (number(was).map(plain) else was, number(now).map(plain) else now)
-  words == "has assorted changes of text"
+  broad = if now.is_empty() {
+    "becomes blank"
+  } else if was.is_empty() {
+    "is no longer blank"
+  } else {
+    "has assorted changes of text"
+  }
+
+  words == broad
     or words == "changes from \"{was}\" to \"{now}\""
     or words == "changes from \"{short_was}\" to \"{short_now}\""
 }

@@ -122,8 +122,11 @@ test "an amount needs one in twenty of its field's mismatches to have its own gr
 }
 
 test "a common change of text has its own group" {
-  expect grouped("a>b a>b a>b b>a 5>")
-    == [`3: fee changes from "a" to "b"`, "2: fee has assorted changes of text"]
+  expect grouped("a>b a>b a>b b>a 5>") == [
+    `3: fee changes from "a" to "b"`,
+    "1: fee has assorted changes of text",
+    "1: fee becomes blank",
+  ]
 }
 
 test "changes to and from a blank have groups however few they are, but a common one keeps its own" {
@@ -141,7 +144,7 @@ test "dates are grouped by how many days later or earlier they are" {
     "3: fee is later by 1 day",
     "1: fee is earlier by 1 to 9 days",
     "1: fee is later by 10 to 99 days",
-    "1: fee has assorted changes of text",
+    "1: fee becomes blank",
   ]
 }
 

@@ -37,6 +37,8 @@ table Effect   | group: Str {
   crashed      | `fee changes from "12000" to "n/a"`
   undated      | `due changes from "2024-02-09" to ""`
   garbled      | "tax has assorted changes of text"
+  dropped      | "tax becomes blank"
+  added        | "tax is no longer blank"
   old_lost     | "no result from the old system"
   new_lost     | "no result from the new system"
   both_lost    | "no result from either system"
@@ -111,6 +113,8 @@ fn Effect.strike(self, edit case: Case, edit rng: random.Rng) {
   if edit case.before is some(before) {
     if self is :crashed { before[0] = "12000" }
     if self is :undated { before[3] = "2024-02-09" }
+    if self is :dropped { before[1] = "{rng.below(1000)}" }
+    if self is :added { before[1] = "" }
   }
 
   edit after = case.after else return
@@ -127,6 +131,8 @@ fn Effect.strike(self, edit case: Case, edit rng: random.Rng) {
     :crashed => after[0] = "n/a"
     :undated => after[3] = ""
     :garbled => after[1] = if rng.below(20) == 0 { "" } else { "E{rng.below(1000)}" }
+    :dropped => after[1] = ""
+    :added => after[1] = "{rng.below(1000)}"
     :old_lost | :new_lost | :both_lost => {}
   }
 }

@@ -16,6 +16,8 @@ pub type Symptom =
   | amount(field: Text, direction: Direction, extent: Extent)
   | days(field: Text, direction: Direction, fewest: Int, most: Int)
   | text(field: Text, before: Cell, after: Cell)
+  | emptied(field: Text)
+  | filled(field: Text)
   | other_text(field: Text)
   | no_result(Missing)
 
@@ -40,7 +42,13 @@ pub spec fn Symptom.fits(self, difference: Difference) -> Bool {
         and before.stands_for(difference.before)
         and after.stands_for(difference.after)
     }
-    :other_text(field) => difference.field == field and difference.change is :text
+    :emptied(field) | :filled(field) | :other_text(field) => {
+      (was, now) = (difference.before.value, difference.after.value)
+      difference.field == field
+        and difference.change is :text
+        and (self is :emptied(_)) == (was != :blank and now == :blank)
+        and (self is :filled(_)) == (was == :blank and now != :blank)
+    }
     :no_result(missing) => difference.change == :no_result(missing)
   }
 }
@@ -67,7 +75,11 @@ pub fn broad(difference: Difference) -> Symptom {
       (fewest, most) = day_band(days.abs())
       of_days(difference, days, fewest, most)
     }
-    :text => :other_text(field_of(difference))
+    :text => match (difference.before.value is :blank, difference.after.value is :blank) {
+      (false, true) => :emptied(field_of(difference))
+      (true, false) => :filled(field_of(difference))
+      else => :other_text(field_of(difference))
+    }
     :no_result(missing) => :no_result(missing)
   }
 }
@@ -149,7 +161,8 @@ fn per_thousand(difference: Difference, size: Amount) -> i128? {
 
 pub fn Symptom.field(self) -> Text? {
   match self {
-    :amount(field, _, _) | :days(field, _, _, _) | :text(field, _, _) | :other_text(field) => field
+    :amount(field, _, _) | :days(field, _, _, _) | :text(field, _, _) => field
+    :emptied(field) | :filled(field) | :other_text(field) => field
     :no_result(_) => none
   }
 }
@@ -164,6 +177,8 @@ pub fn Symptom.describe(self) -> Text {
     }
     :text(field, before, after) =>
       "{field} changes from {quoted(before.text)} to {quoted(after.text)}"
+    :emptied(field) => "{field} becomes blank"
+    :filled(field) => "{field} is no longer blank"
     :other_text(field) => "{field} has assorted changes of text"
     :no_result(missing) => missing.text
   }
