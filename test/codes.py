@@ -46,3 +46,13 @@ write("old.csv", ["fee"], ([100] for _ in cases))
 odd = {f"P{number}" for number in range(1, 2000, 2)}
 
 assert conditions(lambda case: case["code"] in odd) == sorted(f'code is "{code}"' for code in odd)
+
+# However the table is wrong, a pattern mustn't cost a search of its own.
+assert conditions(lambda case: case["code"] in odd and case["type"] == "renewal") == sorted(
+    f'code is "{code}" and type is "renewal"' for code in odd
+)
+assert conditions(lambda case: case["code"] in odd and rng.random() < 0.98) == sorted(
+    f'code is "{code}"' for code in odd
+)
+most = {f"P{number}" for number in range(2000) if number % 20}
+assert conditions(lambda case: case["code"] in most) == sorted(f'code is "{code}"' for code in most)
