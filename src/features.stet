@@ -27,13 +27,19 @@ pub fn of(compared: Study) -> List<Feature> {
 }
 
 fn by_value(input: Size, values: [Value]) -> Feature {
+  (distinct, codes) = numbered(values)
+  Feature { input, legend: :values(distinct), codes }
+}
+
+// Returns the distinct values, and where each of `values` is among them.
+pub fn numbered(values: [Value]) -> (List<Value>, List<Size>) {
   var seen = Map<Value, Size>(), codes = List<Size>()
   for value in values {
     next_code = seen.size
     codes.push(seen.get_or_insert(value, next_code))
   }
 
-  Feature { input, legend: :values(seen.keys()), codes }
+  (seen.keys(), codes)
 }
 
 fn by_scale(input: Size, values: [Value], scale: Scale) -> Feature {

@@ -77,15 +77,21 @@ pub fn assign(compared: Study, mismatches: [Mismatch], proposals: [Proposal]) ->
     result.patterns[at - 1].mismatches.size >= result.patterns[at].mismatches.size
   }
 
-  var patterns = List<Pattern>(), unexplained = copy mismatches
-  for proposal in proposals {
-    described = unexplained.filter(mismatch => proposal.describes(compared, mismatch))
-    if described.is_empty() { continue }
-    unexplained.retain(mismatch => not proposal.describes(compared, mismatch))
-    coverage = coverage_of(compared, proposal.condition)
-    patterns.push(Pattern { proposal, coverage, mismatches: described })
+  coverages = coverages_of(compared, proposals)
+  var unexplained = List<Mismatch>()
+  var patterns = List.filled_by(proposals.size, at => {
+    Pattern { proposal: proposals[at], coverage: coverages[at], mismatches: [] }
+  })
+
+  for mismatch in mismatches {
+    if patterns.find_where(pattern => pattern.proposal.describes(compared, mismatch)) is some(at) {
+      patterns[at].mismatches.push(mismatch)
+    } else {
+      unexplained.push(mismatch)
+    }
   }
 
+  patterns.retain(pattern => not pattern.mismatches.is_empty())
   patterns.sort_by(pattern => pattern.rank())
   Findings { patterns, unexplained }
 }
@@ -94,20 +100,24 @@ fn Proposal.describes(self, compared: Study, mismatch: Mismatch) -> Bool {
   mismatch.symptom == @symptom and @condition.covers(compared.cases[mismatch.case].pair.inputs)
 }
 
-fn coverage_of(compared: Study, condition: Condition) -> Coverage {
-  claim result.is_exact(compared, condition)
+// It visits each case just once, since fetching one from memory takes far longer than testing it.
+fn coverages_of(compared: Study, proposals: [Proposal]) -> List<Coverage> {
+  claim result.size == proposals.size
+  claim every at, coverage in result { coverage.is_exact(compared, proposals[at].condition) }
 
-  var coverage = Coverage { agreeing: 0, approved: 0, disagreeing: 0 }
+  var coverages = List.filled(proposals.size, Coverage { agreeing: 0, approved: 0, disagreeing: 0 })
   for case in compared.cases {
-    if not condition.covers(case.pair.inputs) { continue }
-    match case.outcome() {
-      :agrees => coverage.agreeing += 1
-      :approved => coverage.approved += 1
-      :disagrees => coverage.disagreeing += 1
+    for at, proposal in proposals {
+      if not proposal.condition.covers(case.pair.inputs) { continue }
+      match case.outcome() {
+        :agrees => coverages[at].agreeing += 1
+        :approved => coverages[at].approved += 1
+        :disagrees => coverages[at].disagreeing += 1
+      }
     }
   }
 
-  coverage
+  coverages
 }
 
 // The amount at stake settles a tie.

@@ -1,4 +1,5 @@
 // Words the report for analysts.
+import parallel
 import printf
 import unicode
 import ./amounts
@@ -174,9 +175,10 @@ fn groups_section(mismatches: [Mismatch]) -> Text {
 fn patterns_section(compared: Study, patterns: [Pattern], sample_count: Size) -> Text {
   if patterns.is_empty() { return "" }
   sampler = Sampler(compared)
+  picked = parallel.map(patterns, pattern => sampler.pick(pattern, sample_count))
   var entries = List<Text>()
   for at, pattern in patterns {
-    examples = samples_table(compared, pattern, sampler.pick(pattern, sample_count))
+    examples = samples_table(compared, pattern, picked[at])
     entries.push(headline(compared, at + 1, pattern) + indented("   ", counts(pattern) + examples))
   }
 

@@ -1,31 +1,45 @@
 // Picks a pattern's sample cases, and for each the most similar case that agreed.
-import ./cells { Cell }
+import parallel
+import ./cells { Value }
 import ./conditions { Condition, Scale }
 import ./differences { is_agreed }
+import ./features
 import ./findings { Pattern }
 import ./groups { Mismatch }
-import ./study { Study }
+import ./study { Outcome, Study }
 
 // `similar` is a position in the study.
 pub data Sample { mismatch: Mismatch, similar: Size? }
 
-// `spans` has how far apart each input's values lie on each of the measured scales.
-pub type Sampler { compared: read Study, spans: Map<(Size, Scale), i128> }
+// `eligible` has the positions of the cases that may be shown as similar.
+pub type Sampler { compared: read Study, eligible: List<Size>, columns: List<Column> }
+  claim every at in @eligible { may_be_shown(@compared, at) }
+  claim if @eligible.is_empty() { may_be_shown(@compared, none) }
 
-const measured: [Scale; 2] = [:number, :date]
-
+// A case that differs only as approved stands in if none agrees, as when an approved change touches
+// every case.
 pub fn Sampler.new(compared: Study) -> Sampler {
-  var spans = Map<(Size, Scale), i128>()
-  for input in 0..compared.inputs.size {
-    for scale in measured {
-      points = compared.cases.filter_map(case => scale.point(case.pair.inputs[input].value))
-      if points.min() is some(low) and points.max() is some(high) {
-        spans[(input, scale)] = high - low
-      }
-    }
+  var eligible = positions_of(compared, :agrees)
+  if eligible.is_empty() { eligible = positions_of(compared, :approved) }
+  columns = parallel.filled_by(compared.inputs.size, input => Column(compared, input))
+  Sampler { compared, eligible, columns }
+}
+
+fn positions_of(compared: Study, outcome: Outcome) -> List<Size> {
+  claim every at in result {
+    compared.cases.get(at) is some(case) and case.outcome() == outcome
   }
 
-  Sampler { compared, spans }
+  claim if result.is_empty() {
+    every case in compared.cases { case.outcome() != outcome }
+  }
+
+  var positions = List<Size>()
+  for at, case in compared.cases {
+    if case.outcome() == outcome { positions.push(at) }
+  }
+
+  positions
 }
 
 // The case really agreed. Only if none did may it be one that differs as approved, and only if
@@ -48,7 +62,7 @@ pub fn Sampler.pick(self, pattern: Pattern, wanted: Size) -> List<Sample> {
   List.filled_by(count, turn => {
     mismatch = pattern.mismatches[turn * pattern.mismatches.size / count]
     held = all_but_one(pattern.proposal.condition, turn)
-    Sample { mismatch, similar: @most_similar(@compared.cases[mismatch.case].pair.inputs, held) }
+    Sample { mismatch, similar: @most_similar(mismatch.case, held) }
   })
 }
 
@@ -59,48 +73,57 @@ fn all_but_one(condition: Condition, turn: Size) -> Condition {
   Condition { terms }
 }
 
-// Prefers a case that meets more of the `held` terms, and then a nearer one. A case that differs
-// only as approved stands in if none agrees, as when an approved change touches every case.
-fn Sampler.most_similar(self, inputs: [Cell], held: Condition) -> Size? {
+// Prefers a case that meets more of the `held` terms, and then a nearer one.
+fn Sampler.most_similar(self, sample: Size, held: Condition) -> Size? {
   claim may_be_shown(@compared, result)
 
-  var best: Size? = none, best_key = (true, Int.max_value(), 0.0)
-  for at, case in @compared.cases {
-    invariant if best is some(chosen) {
-      chosen < at
-        and @compared.cases[chosen].outcome() == if best_key.0 { :approved } else { :agrees }
-    } else {
-      best_key.0
-        and best_key.1 == Int.max_value()
-        and every each in @compared.cases[..at] { each.outcome() == :disagrees }
-    }
-
-    if case.outcome() == :disagrees { continue }
-    is_stand_in = case.outcome() == :approved
-    unmet = held.terms.count(term => not term.holds(case.pair.inputs))
-    if (is_stand_in, unmet) > (best_key.0, best_key.1) { continue }
-    key = (is_stand_in, unmet, @distance(inputs, case.pair.inputs))
-    if best is none or key < best_key { (best, best_key) = (at, key) }
+  var best = try @eligible.first(), best_key = (Int.max_value(), 0.0)
+  for at in @eligible {
+    // Once a case has met every term, most others are ruled out by an input or two.
+    if best_key.0 == 0 and @distance(sample, at, enough: best_key.1) >= best_key.1 { continue }
+    unmet = held.terms.count(term => not term.holds(@compared.cases[at].pair.inputs))
+    key = (unmet, @distance(sample, at))
+    if key < best_key { (best, best_key) = (at, key) }
   }
 
   best
 }
 
-// Each input adds from 0 to 1.
-fn Sampler.distance(self, these: [Cell], those: [Cell]) -> F64 {
+// Each input adds from 0 to 1, until the total is `enough`.
+fn Sampler.distance(self, this: Size, that: Size, enough: F64 = F64.infinity()) -> F64 {
   var total = 0.0
-  for input, cell in these {
-    if cell.value != those[input].value { total += @gap(input, cell, those[input]) }
+  for column in @columns {
+    total += column.gap(this, that)
+    if total >= enough { break }
   }
 
   total
 }
 
-fn Sampler.gap(self, input: Size, this: Cell, that: Cell) -> F64 {
-  for scale in measured {
-    if scale.point(this.value) is some(a) and scale.point(that.value) is some(b) {
-      span = @spans.get((input, scale)) else panic("both points were measured")
-      return F64((a - b).abs()) / F64(span)
+// One input of every case. Each sample reads all of them, and the cases themselves are too
+// scattered in memory for that.
+type Column {
+  codes: List<Size>,          // by case
+  values: List<Value>,        // by code
+  spans: List<(Scale, F64)>,  // how far apart its numbers lie, and its dates, if it has any
+}
+
+fn Column.new(compared: Study, input: Size) -> Column {
+  (values, codes) = features.numbered(compared.cases.map(case => case.pair.inputs[input].value))
+  spans = [Scale.number, :date].filter_map(scale => {
+    points = values.filter_map(value => scale.point(value))
+    (scale, F64((try points.max()) - (try points.min())))
+  })
+
+  Column { codes, values, spans }
+}
+
+fn Column.gap(self, this: Size, that: Size) -> F64 {
+  if @codes[this] == @codes[that] { return 0.0 }
+  for (scale, span) in @spans {
+    if scale.point(@values[@codes[this]]) is some(a)
+        and scale.point(@values[@codes[that]]) is some(b) {
+      return F64((a - b).abs()) / span
     }
   }
 

@@ -1,3 +1,4 @@
+import ./cells { Cell }
 import ./conditions { Term }
 import ./findings { Proposal }
 import ./fixtures { study_of }
@@ -46,4 +47,23 @@ test "samples are spread through the pattern" {
   rows = "a,x,2,15 b,x,2,15 c,x,2,15 d,x,2,15"
   expect picked(rows, 2) == ["a~-", "c~-"]
   expect picked(rows, 0).is_empty()
+}
+
+type Sites = Int where 0 <= it <= 8
+type Filings = List<(Bool, Sites)> where it.size <= 20
+
+test "the similar case is the first of the nearest, among those that meet the other term" (
+  drawn: Filings,
+) {
+  // The last two make the sites span 8, so another kind is as far away as 8 sites.
+  filings: List<(Bool, Sites)> = drawn + [(false, 0), (false, 8)]
+  var rows = "a,x,2,15 b,x,2,15", for_a = List<(Bool, Int, Int)>(), for_b = List<(Bool, Int, Int)>()
+  for id, (is_x, sites) in filings {
+    rows.add(" {id},{if is_x { "x" } else { "y" }},{sites},10")
+    distance = 8 * Int(not is_x) + (sites - 2).abs()
+    for_a.push((sites != 2, distance, id))
+    for_b.push((not is_x, distance, id))
+  }
+
+  expect picked(rows, 2) == ["a~{for_a.sorted()[0].2}", "b~{for_b.sorted()[0].2}"]
 }

@@ -17,6 +17,9 @@ pub data Limits { max_terms: Count = 3, min_cases: Count = 3, min_share: Percent
 
 const beam_width = 12
 
+// With fewer wrong codes than this, there's time to search afresh for each.
+const fewest_siblings = 20
+
 pub fn propose(compared: Study, mismatches: [Mismatch], limits: Limits) -> List<Proposal> {
   all_features = features.of(compared)
   var proposals = List<Proposal>()
@@ -106,10 +109,51 @@ fn Search.covered(self, cuts: [Cut]) -> List<Size> { @open.filter(case => @passe
 fn Search.next(self) -> List<Candidate> {
   finalists = @finalists()
   strongest = finalists.min_by(each => -each.score) else return @wrong_entries(@counted([]))
-  best = @refined(finalists[0])
-  if strongest == finalists[0] { return best }
-  hidden = @refined(strongest)
-  if @rank(hidden[0]) < @rank(best[0]) { hidden } else { best }
+  var best = @refined(finalists[0])
+  if strongest != finalists[0] {
+    hidden = @refined(strongest)
+    if @rank(hidden[0]) < @rank(best[0]) { best = hidden }
+  }
+
+  if best.size == 1 { best.append(@siblings(best[0], finalists)) }
+  best
+}
+
+// A fault in a table would take a whole search for each code. So this returns the conditions that
+// those searches would find next: `found` with each other wrong code. No two of them share a case.
+fn Search.siblings(self, found: Candidate, finalists: [Candidate]) -> List<Candidate> {
+  for at, cut in found.cuts {
+    if cut.relation != :equal { continue }
+    drafts = @with_other_codes(found.cuts, at, finalists)
+    if drafts.size < fewest_siblings { continue }
+    return parallel
+      .map(drafts, draft => @settled(draft, draft.cuts[at]))
+      .filter_map(each => each)
+      .sorted_by(each => @rank(each))
+  }
+
+  []
+}
+
+// Tries each other code in the cut `at`. It leaves those that a finalist across several codes
+// outranks, since that should have the first turn at their cases.
+fn Search.with_other_codes(self, cuts: [Cut], at: Size, finalists: [Candidate]) -> List<Candidate> {
+  feature = @features[cuts[at].feature]
+  rival = finalists.first_where(each => @histogram(feature, @covered(each.cuts)).size != 1)
+  @histogram(feature, @covered(without(cuts, at))).filter_map(entry => {
+    var changed = copy cuts
+    changed[at].code = entry.code
+    draft = @candidate(changed, entry.tally)
+    if entry.code == cuts[at].code or not @is_beyond_chance(draft) { return none }
+    if rival is some(other) and @rank(other) <= @rank(draft) { none } else { draft }
+  })
+}
+
+// Tidies the draft. Returns none if a search would drop `cut`, or find better words for its cases.
+fn Search.settled(self, draft: Candidate, cut: Cut) -> Candidate? {
+  found = @tidied(draft)
+  if not found.cuts.has(cut) or not @is_beyond_chance(found) { return none }
+  if @rank(@counted([cut])) < @rank(found) or @refined(found) != [found] { none } else { found }
 }
 
 // A condition that's only true of some of its cases may take in plainer faults, which stand out
@@ -269,8 +313,19 @@ fn Search.extensions(self, parent: Candidate) -> List<Candidate> {
 // Returns an entry for each code that the cases have, in order. It leaves out the cases that are
 // off the feature's scale.
 fn Search.histogram(self, feature: Feature, cases: [Size]) -> List<Entry> {
-  var entries = List.filled_by(feature.code_count() + 1, code => Entry { code, tally: Tally {} })
-  for case in cases { entries[feature.codes[case]].tally.add(@roles[case]) }
+  var entries = List<Entry>()
+  if cases.size < feature.code_count() / 8 {
+    // It's quicker to sort a few cases than to make room for every code.
+    for alike in cases
+        .sorted_by(case => feature.codes[case])
+        .chunks_by(case => feature.codes[case]) {
+      entries.push(Entry { code: feature.codes[alike[0]], tally: tally_of(@roles, alike) })
+    }
+  } else {
+    entries = List.filled_by(feature.code_count() + 1, code => Entry { code, tally: Tally {} })
+    for case in cases { entries[feature.codes[case]].tally.add(@roles[case]) }
+  }
+
   entries.retain(entry => entry.code < feature.code_count() and entry.tally.cases() > 0)
   entries
 }

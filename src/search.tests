@@ -360,3 +360,16 @@ test "a code isn't named because chance made all of its cases wrong" {
 
   expect patterns_in(cases, before, after) == ["some unexplained"]
 }
+
+test "a wrong range stays one pattern, though a commoner value is wrong too" {
+  var cases = "id,area\n", before = "id,fee\n", after = "id,fee\n"
+  for id in 0..6000 {
+    area = max(id / 40 - 50, 0)
+    cases.add("{id},{area}\n")
+    before.add("{id},100\n")
+    after.add("{id},{100 + Int(area == 0 or area >= 70)}\n")
+  }
+
+  expect patterns_in(cases, before, after)
+    == ["fee is higher by 1 when area is 0", "fee is higher by 1 when area is at least 70"]
+}
