@@ -1,7 +1,7 @@
 # Notes
 
 ## Open questions about the spec
-- **What should `--by` show for a row whose mismatches in a field go both ways?** Its ticket asks what they "come to", and has only examples that go one way. A net figure would break rule 5, and could show 0 for a region that isn't ready. So here the cell has both totals, the higher first, as in `+75 and -12.50`.
+- **Should a large table that's nearly all wrong still get a pattern for each code?** The ticket keeps one condition only where it fits exactly. So 1,997 wrong codes of 2,000 are one "is not" pattern, but 1,996 are 1,996 patterns, unless `--max-terms` is raised. One pattern would be shorter, but would blame a sound code.
 
 ## Rules that must always hold
 1. A case is only said to agree if both systems answered it, and gave the same value in every compared field.
@@ -11,7 +11,7 @@
 5. Opposite errors never cancel out: not within a case, a group, a pattern or a total.
 6. A similar case that's shown as agreeing really did agree.
 7. Every result column is either compared or named in the report as not compared.
-8. Two cells of a `--text` column agree only if they're written the same.
+8. Two cells of a `--text` column agree only if they're written the same, apart from any spaces, tabs and line breaks around them.
 9. Rewriting numbers or dates in a form that the options name changes no count, group, condition or total.
 10. A condition copied from a pattern applies to exactly the cases that the pattern covers.
 11. Each approved difference is counted on exactly one line.
@@ -19,13 +19,14 @@
 13. The rest of the report, and the exit code, are as they would be without `--by`.
 14. A group's percentage is true of each of its mismatches to within a tenth, so "10%" means 9% to 11%.
 15. No group or pattern mixes results that became blank with results that stopped being blank.
+16. Errors that fall at random stay unexplained, apart from the coincidences that README.md warns of.
 
 ## Other rules
 - An approved amount is exact, and signed as new minus old. With +5 approved, differences of +4, +12 and -5 all remain, at their full size. Two approvals never add up.
 - A change of text or of a date can't be approved, and nor can a missing result.
 - A case whose differences are all approved is counted apart, as neither agreeing nor disagreeing.
 - A mismatch is one result field of one case, so a case may have several, in different patterns. A case that lacks a result has just one.
-- Spaces and tabs around a cell are ignored, but a no-break space isn't. Ids and text are otherwise compared exactly, including their case.
+- Spaces, tabs and line breaks around a cell are ignored, even with `--text`, but a no-break space isn't. Ids and text are otherwise compared exactly, including their case.
 - Numbers are compared by value, with no tolerance, so `007` equals `7.0` outside a `--text` column, and a blank isn't 0.
 - A number with an exponent, over 12 whole digits, over 18 places, or a separator or a currency sign that no option names is text. It's compared as written, and has no amount.
 - With `--thousands`, the first group of digits has one to three and doesn't begin with 0, so `1,20`, `1234,567` and `0,200` are text.
@@ -52,12 +53,14 @@
 - A change between text and a number or a date is grouped by that value, however it's written. The group's name has a plain form, as in `changes from "1200.00" to "n/a"`. It keeps the number's digits if all of its cells have the same, and otherwise has the shortest form, `1200`.
 - A pattern belongs to one group, so a fault that causes errors of several sizes can appear as several patterns with the same condition.
 - A condition where at least 95% of the cases have a mismatch in the field is preferred to a broader one.
+- If some values of an input are wrong and the rest are sound, each wrong value gets a pattern, unless one allowed condition fits several of them and blames no sound one. A value is wrong if at least 95% of its cases have a mismatch in the field.
 - Mismatches that cluster under a condition that falls short of `--min-share` are unexplained, unless another pattern describes them.
 - Where two patterns of a group overlap, the one that was found first gets the mismatch. Patterns that explain equally many are ranked by their total amount.
 - A threshold is a value from one of the mismatched cases, so the real boundary may lie a little beyond it. A cell that's blank or text meets no threshold, but does meet "is not".
 - If no case agrees, a similar case is one that differs only as approved, and is labeled so.
 - `--by` gives one section for each different input, in the order given, even if nothing disagrees. They come after the sections on approvals, and before TOTALS OF THE MISMATCHES.
 - Cells with the same value share a row of a `--by` section, and so do blanks. The row shows the first of them in CASES, as a sample would. Rows with equally many disagreeing cases keep the order in which their values first appear.
+- A `--by` cell whose mismatches go both ways has both totals, the higher first.
 - A `--by` that names the id, a result, an ignored input or no column is refused, even with `--list`.
 - The report writes a quote or a backslash in quoted text as `\"` or `\\`, and a character that can't be seen by its code, as in `\u{a0}`. A table, or the line of results that weren't compared, quotes a value only if it could be misread.
 - `--list` begins with a byte-order mark, and puts a `'` before any cell that a spreadsheet would run as a formula.

@@ -101,11 +101,18 @@ Each field in TOTALS OF THE MISMATCHES has a column, which says what the row's m
 It exits with 0 if no mismatch remains, 1 if any does, 2 for bad input and 3 if output was lost, or 141 if its reader went away, as with `| head`. It writes no files.
 
 ## How it finds patterns
-Mismatches are grouped by field, direction and size. A size is a common exact amount, a common percentage of the old value, or else a band such as 10 to under 100. A date is earlier or later by a number of days. For each group, a search builds conditions from values, thresholds, and a date's month, weekday or day. It keeps a term only if it tells the cases apart better than chance would.
+Mismatches are grouped by field, direction and size. A size is a common exact amount, a common percentage of the old value, or else a band such as 10 to under 100. A date is earlier or later by a number of days. A result that becomes blank is grouped apart from one that's no longer blank.
 
-The search can miss a pattern, such as a small one among many random errors of the same size, and with few cases or a small group it may report a coincidence. The counts are exact either way.
+For each group, a search builds conditions from values, thresholds, and a date's month, weekday or day. It keeps a term only if it tells the cases apart better than chance would. If only some of a condition's cases are wrong, it searches again among those, for an exact fault inside the occasional one. It also weighs all of an input's wrong values together, so a fault in a table of codes gets a pattern for each code, unless one condition fits them exactly.
 
-On four cores, 200,000 cases with 5 inputs took about 4 seconds and 500 MB. With 28 inputs and 33 patterns, 30,000 cases took about 10 seconds. The time grows with the cases times the patterns: 40,000 cases with 500 patterns took about 25 seconds. A hundred approvals with conditions, percentages or rates added about a second to 100,000 cases. A `--by` added under half a second to 200,000 cases, even with a row for each.
+The search can still miss:
+- A fault that needs more terms than `--max-terms`, or has fewer mismatches than `--min-cases`. It may then be covered by a broader pattern that takes in sound cases too.
+- A small fault among many random errors of the same size, such as a code with five cases where one in ten of the rest is wrong.
+- A fault that only shows once several of its terms are put together.
+
+With few cases or a small group, it may report a coincidence, or take in a sound code that has only a case or two. The counts are exact either way.
+
+On four cores, 200,000 cases with 5 inputs took under 2 seconds and 500 MB. So did 30,000 cases with 28 inputs and 33 patterns. The time grows with the cases times the patterns: 200,000 cases with 1,000 wrong codes took about 5 seconds. Patterns that don't come from one table take a search each, and so far longer. A hundred approvals with conditions, percentages or rates added about a second to 100,000 cases. A `--by` added under half a second to 200,000 cases, even with a row for each.
 
 ## What's proved
 The proofs start from the files' rows and columns, and stop at the figures that are about to be printed. They all rely on three things that are only tested: reading a cell as a number, a date or text, reading a condition's words, and telling whether a case meets a term.
@@ -126,8 +133,8 @@ The proofs start from the files' rows and columns, and stop at the figures that 
 
 **Counts and totals**
 - The summary's counts of cases and mismatches are exact, and add up.
-- Each mismatch is in just one group, and has that group's field, direction and size. But a percentage only has to fit to within 0.01, so for very small values it can be far out: a rise from 0.01 to 0.02 can be grouped under 10%.
-- No group or pattern mixes higher numbers with lower, or later dates with earlier.
+- Each mismatch is in just one group, and has that group's field, direction and size. A group's percentage is true of each of its mismatches to within 0.01, and to within a tenth, so "10%" means 9% to 11%.
+- No group or pattern mixes higher numbers with lower, later dates with earlier, or results that became blank with results that stopped being blank.
 - Totals add up higher and lower amounts separately, and a field's totals take the amounts of all its mismatches and no others. A change to or from text or a blank has no direction or amount, so it adds nothing to a total.
 - Each case is counted in exactly one row of a `--by` section, the one for its value. The rows' counts are exact, and add up to the summary's. A row totals the mismatches of its own cases and no others. Rows with the most disagreeing cases come first, and ties keep the order in which their values first appear.
 
@@ -148,7 +155,7 @@ The proofs start from the files' rows and columns, and stop at the figures that 
 - Which cases meet a term. Every wording of a term is tried against an independent reading of its words.
 - That each step is handed the right input, that the proved figures are printed in the right places and words, and the exit code. Generated runs have every line of the report and every row of the list recounted by a plain model. They include dates, blanks, decimals, percentages, changes of text and of dates, exported forms, approvals for one case, by condition, percentage or rate, or in several files, and results that either system lacks. Others draw the columns and what's ignored, and check that each result is compared or named. A script recounts the patterns, five `--by` sections and a hundred approvals in 100,000 cases.
 - That a value with quotes or unseen characters can be read back from the report just as it was written.
-- That the search finds planted faults, even beside patchy ones or in a plan that tries every combination, keeps to the options' limits and leaves random errors unexplained.
+- That the search finds planted faults, even beside or inside patchy ones, in a table of codes or in a plan that tries every combination, keeps to the options' limits and leaves random errors unexplained. A script times four faults in a table of 2,000 codes, in 200,000 cases.
 - Which size a mismatch is grouped under, how a group's name spells a number or a date, how ties are ranked, that no sample is repeated, and which agreeing case is the most similar.
 
 ## What's checked as it runs

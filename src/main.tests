@@ -346,6 +346,12 @@ test "--text compares a column as it's written" with scenarios {
   )
 }
 
+test "a line break around a cell is ignored, even with --text" with scenarios {
+  with_files("id,t\n1,a\n", "id,code\n1,A7\n", "id,code\n1,\"A7\n\"\n", () => {
+    expect run_command("cases old new --text code").exit_code == 0
+  })
+}
+
 test "a condition names a --text input as it's written" with scenarios {
   with_changed_status("007", () => {
     write_file("cases", "id,kind\na,007\nb,007\nc,007\nd,7\ne,7\nf,7")
