@@ -1,8 +1,5 @@
 # Notes
 
-## Open questions about the spec
-- **Should a large table that's nearly all wrong still get a pattern for each code?** The ticket keeps one condition only where it fits exactly. So 1,997 wrong codes of 2,000 are one "is not" pattern, but 1,996 are 1,996 patterns, unless `--max-terms` is raised. One pattern would be shorter, but would blame a sound code.
-
 ## Rules that must always hold
 1. A case is only said to agree if both systems answered it, and gave the same value in every compared field.
 2. An approval excuses only its own field and exact amount, in cases that meet its condition.

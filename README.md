@@ -103,7 +103,7 @@ It exits with 0 if no mismatch remains, 1 if any does, 2 for bad input and 3 if 
 ## How it finds patterns
 Mismatches are grouped by field, direction and size. A size is a common exact amount, a common percentage of the old value, or else a band such as 10 to under 100. A date is earlier or later by a number of days. A result that becomes blank is grouped apart from one that's no longer blank.
 
-For each group, a search builds conditions from values, thresholds, and a date's month, weekday or day. It keeps a term only if it tells the cases apart better than chance would. If only some of a condition's cases are wrong, it searches again among those, for an exact fault inside the occasional one. It also weighs all of an input's wrong values together, so a fault in a table of codes gets a pattern for each code, unless one condition fits them exactly.
+For each group, a search builds conditions from values, thresholds, and a date's month, weekday or day. It keeps a term only if it tells the cases apart better than chance would. If only some of a condition's cases are wrong, it searches again among those, for an exact fault inside the occasional one. It also weighs all of an input's wrong values together, so a fault in a table of codes gets a pattern for each code, unless one condition fits them exactly. So 1,996 wrong codes of 2,000 are 1,996 patterns, but a higher `--max-terms` can make them one, with an `is not` for each sound code.
 
 The search can still miss:
 - A fault that needs more terms than `--max-terms`, or has fewer mismatches than `--min-cases`. It may then be covered by a broader pattern that takes in sound cases too.
