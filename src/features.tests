@@ -22,10 +22,10 @@ test "a feature passes just the cases that its term holds for" (first: Sample, r
   compared = study_with(first, rest)
   for feature in of(compared) {
     for relation in feature.relations() {
-      for code in 0..feature.code_count() {
-        term = feature.term(relation, code)
+      for level in 0..feature.level_count() {
+        term = feature.term(relation, level)
         for at, case in compared.cases {
-          expect feature.passes(at, relation, code) == term.holds(case.pair.inputs)
+          expect feature.passes(at, relation, level) == term.holds(case.pair.inputs)
         }
       }
     }

@@ -103,26 +103,26 @@ fn Sampler.distance(self, this: Size, that: Size, enough: F64 = F64.infinity()) 
 // One input of every case. Each sample reads all of them, and the cases themselves are too
 // scattered in memory for that.
 type Column {
-  codes: List<Size>,          // by case
-  values: List<Value>,        // by code
+  levels: List<Size>,         // by case
+  values: List<Value>,        // by level
   spans: List<(Scale, F64)>,  // how far apart its numbers lie, and its dates, if it has any
 }
 
 fn Column.new(compared: Study, input: Size) -> Column {
-  (values, codes) = features.numbered(compared.cases.map(case => case.pair.inputs[input].value))
+  (values, levels) = features.numbered(compared.cases.map(case => case.pair.inputs[input].value))
   spans = [Scale.number, :date].filter_map(scale => {
     points = values.filter_map(value => scale.point(value))
     (scale, F64((try points.max()) - (try points.min())))
   })
 
-  Column { codes, values, spans }
+  Column { levels, values, spans }
 }
 
 fn Column.gap(self, this: Size, that: Size) -> F64 {
-  if @codes[this] == @codes[that] { return 0.0 }
+  if @levels[this] == @levels[that] { return 0.0 }
   for (scale, span) in @spans {
-    if scale.point(@values[@codes[this]]) is some(a)
-        and scale.point(@values[@codes[that]]) is some(b) {
+    if scale.point(@values[@levels[this]]) is some(a)
+        and scale.point(@values[@levels[that]]) is some(b) {
       return F64((a - b).abs()) / span
     }
   }

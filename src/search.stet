@@ -26,7 +26,7 @@ pub fn propose(compared: Study, mismatches: [Mismatch], limits: Limits) -> List<
   for group in groups.gather(mismatches) {
     var search = Search.of(compared, all_features, group, limits)
     for found in search.run() {
-      terms = found.cuts.map(cut => all_features[cut.feature].term(cut.relation, cut.code))
+      terms = found.cuts.map(cut => all_features[cut.feature].term(cut.relation, cut.level))
       condition = Condition { terms: terms.sorted_by(term => term.input) }
       proposals.push(Proposal { symptom: group.symptom, condition })
     }
@@ -35,8 +35,8 @@ pub fn propose(compared: Study, mismatches: [Mismatch], limits: Limits) -> List<
   proposals
 }
 
-// A term, by the position of its feature and one of that feature's codes.
-data Cut { feature: Size, relation: Relation, code: Size }
+// A term, by the position of its feature and one of that feature's levels.
+data Cut { feature: Size, relation: Relation, level: Size }
 
 // The score is the gain less the price of the cuts.
 data Candidate { cuts: List<Cut>, tally: Tally, score: F64 }
@@ -100,7 +100,7 @@ fn Search.set_aside(edit self, found: Candidate) {
 }
 
 fn Search.passes(self, case: Size, cuts: [Cut]) -> Bool {
-  cuts.all(cut => @features[cut.feature].passes(case, cut.relation, cut.code))
+  cuts.all(cut => @features[cut.feature].passes(case, cut.relation, cut.level))
 }
 
 fn Search.covered(self, cuts: [Cut]) -> List<Size> { @open.filter(case => @passes(case, cuts)) }
@@ -124,7 +124,7 @@ fn Search.next(self) -> List<Candidate> {
 fn Search.siblings(self, found: Candidate, finalists: [Candidate]) -> List<Candidate> {
   for at, cut in found.cuts {
     if cut.relation != :equal { continue }
-    drafts = @with_other_codes(found.cuts, at, finalists)
+    drafts = @with_other_levels(found.cuts, at, finalists)
     if drafts.size < fewest_siblings { continue }
     return parallel
       .map(drafts, draft => @settled(draft, draft.cuts[at]))
@@ -135,16 +135,21 @@ fn Search.siblings(self, found: Candidate, finalists: [Candidate]) -> List<Candi
   []
 }
 
-// Tries each other code in the cut `at`. It leaves those that a finalist across several codes
+// Tries each other level in the cut `at`. It leaves those that a finalist across several levels
 // outranks, since that should have the first turn at their cases.
-fn Search.with_other_codes(self, cuts: [Cut], at: Size, finalists: [Candidate]) -> List<Candidate> {
+fn Search.with_other_levels(
+  self,
+  cuts: [Cut],
+  at: Size,
+  finalists: [Candidate],
+) -> List<Candidate> {
   feature = @features[cuts[at].feature]
   rival = finalists.first_where(each => @histogram(feature, @covered(each.cuts)).size != 1)
   @histogram(feature, @covered(without(cuts, at))).filter_map(entry => {
     var changed = copy cuts
-    changed[at].code = entry.code
+    changed[at].level = entry.level
     draft = @candidate(changed, entry.tally)
-    if entry.code == cuts[at].code or not @is_beyond_chance(draft) { return none }
+    if entry.level == cuts[at].level or not @is_beyond_chance(draft) { return none }
     if rival is some(other) and @rank(other) <= @rank(draft) { none } else { draft }
   })
 }
@@ -215,7 +220,7 @@ fn Search.wrong_entries(self, outer: Candidate) -> List<Candidate> {
   if @grade(outer) == :sharp and fault.rest.mismatches_reach(@limits.min_share) { return [] }
   entries = fault.wrong.filter(entry => entry.tally.targets >= @limits.min_cases)
   found = parallel.map(entries, entry => {
-    @pruned(outer.cuts + [Cut { feature, relation: :equal, code: entry.code }], kept: 1)
+    @pruned(outer.cuts + [Cut { feature, relation: :equal, level: entry.level }], kept: 1)
   })
 
   found.filter(each => each.cuts.size <= @limits.max_terms and @grade(each) != :patchy)
@@ -289,7 +294,7 @@ fn Search.price(self, cut: Cut) -> F64 {
     :not_equal => 3
   }
 
-  evidence.price(@input_count * @features[cut.feature].code_count() * weight)
+  evidence.price(@input_count * @features[cut.feature].level_count() * weight)
 }
 
 // Returns the parent with one more cut, for each feature and relation.
@@ -298,11 +303,11 @@ fn Search.extensions(self, parent: Candidate) -> List<Candidate> {
   if parent.tally.targets == parent.tally.cases() { return found }
   cases = @covered(parent.cuts)
   for at, feature in @features {
-    by_code = @histogram(feature, cases)
+    by_level = @histogram(feature, cases)
     for relation in feature.relations() {
-      (code, tally) = @best_code(by_code, relation) else continue
+      (level, tally) = @best_level(by_level, relation) else continue
       if tally != parent.tally {
-        found.push(@candidate(parent.cuts + [Cut { feature: at, relation, code }], tally))
+        found.push(@candidate(parent.cuts + [Cut { feature: at, relation, level }], tally))
       }
     }
   }
@@ -310,33 +315,33 @@ fn Search.extensions(self, parent: Candidate) -> List<Candidate> {
   found
 }
 
-// Returns an entry for each code that the cases have, in order. It leaves out the cases that are
+// Returns an entry for each level that the cases have, in order. It leaves out the cases that are
 // off the feature's scale.
 fn Search.histogram(self, feature: Feature, cases: [Size]) -> List<Entry> {
   var entries = List<Entry>()
-  if cases.size < feature.code_count() / 8 {
-    // It's quicker to sort a few cases than to make room for every code.
+  if cases.size < feature.level_count() / 8 {
+    // It's quicker to sort a few cases than to make room for every level.
     for alike in cases
-        .sorted_by(case => feature.codes[case])
-        .chunks_by(case => feature.codes[case]) {
-      entries.push(Entry { code: feature.codes[alike[0]], tally: tally_of(@roles, alike) })
+        .sorted_by(case => feature.levels[case])
+        .chunks_by(case => feature.levels[case]) {
+      entries.push(Entry { level: feature.levels[alike[0]], tally: tally_of(@roles, alike) })
     }
   } else {
-    entries = List.filled_by(feature.code_count() + 1, code => Entry { code, tally: Tally {} })
-    for case in cases { entries[feature.codes[case]].tally.add(@roles[case]) }
+    entries = List.filled_by(feature.level_count() + 1, level => Entry { level, tally: Tally {} })
+    for case in cases { entries[feature.levels[case]].tally.add(@roles[case]) }
   }
 
-  entries.retain(entry => entry.code < feature.code_count() and entry.tally.cases() > 0)
+  entries.retain(entry => entry.level < feature.level_count() and entry.tally.cases() > 0)
   entries
 }
 
-// Returns the code whose cut gains the most, and the tally of the cases that pass it. Even one that
-// gains nothing may be worth trying, since a fault may show only in two inputs together.
-fn Search.best_code(self, by_code: [Entry], relation: Relation) -> (Size, Tally)? {
-  total = tables.total(by_code)
+// Returns the level whose cut gains the most, and the tally of the cases that pass it. Even one
+// that gains nothing may be worth trying, since a fault may show only in two inputs together.
+fn Search.best_level(self, by_level: [Entry], relation: Relation) -> (Size, Tally)? {
+  total = tables.total(by_level)
   var best: (Size, Tally)? = none, best_gain = 0.0, below = Tally {}, last_weighed = Tally {}
-  for entry in by_code {
-    (code, here) = (entry.code, entry.tally)
+  for entry in by_level {
+    (level, here) = (entry.level, entry.tally)
     passing = match relation {
       :equal => here
       :not_equal => total.minus(here)
@@ -355,11 +360,11 @@ fn Search.best_code(self, by_code: [Entry], relation: Relation) -> (Size, Tally)
 
     if not is_relevant or passing.targets < @limits.min_cases { continue }
 
-    // In a field whose values are all different, most codes give the same tally.
+    // In a field whose values are all different, most levels give the same tally.
     if passing == last_weighed { continue }
     last_weighed = passing
     gained = gain(passing, @whole)
-    if best is none or gained > best_gain { (best, best_gain) = ((code, passing), gained) }
+    if best is none or gained > best_gain { (best, best_gain) = ((level, passing), gained) }
   }
 
   best
@@ -371,8 +376,8 @@ fn Search.tidied(self, candidate: Candidate) -> Candidate {
   var cuts = candidate.cuts
   for at in 0..cuts.size {
     if cuts[at].relation is :equal | :not_equal { continue }
-    by_code = @histogram(@features[cuts[at].feature], @covered(without(cuts, at)))
-    if @best_code(by_code, cuts[at].relation) is some((code, _)) { cuts[at].code = code }
+    by_level = @histogram(@features[cuts[at].feature], @covered(without(cuts, at)))
+    if @best_level(by_level, cuts[at].relation) is some((level, _)) { cuts[at].level = level }
   }
 
   @pruned(cuts)

@@ -2,8 +2,8 @@
 // The more of them are wrong, the less any one stands out, so they're weighed together.
 import ./evidence { Tally, gain }
 
-// The cases that have one of a feature's codes.
-pub data Entry { code: Size, tally: Tally }
+// The cases that have one of a feature's levels.
+pub data Entry { level: Size, tally: Tally }
 
 // The score is the gain less the price of choosing the entries.
 pub data Fault { wrong: List<Entry>, rest: Tally, score: F64 }

@@ -1,16 +1,16 @@
-fn wrong_codes(tallies: [Tally]) -> List<Size> {
-  entries = List.filled_by(tallies.size, code => Entry { code, tally: tallies[code] })
+fn wrong_levels(tallies: [Tally]) -> List<Size> {
+  entries = List.filled_by(tallies.size, level => Entry { level, tally: tallies[level] })
   fault = fault_in(entries, total(entries), 1) else return []
-  fault.wrong.map(entry => entry.code)
+  fault.wrong.map(entry => entry.level)
 }
 
 test "an input that's different in every case is no table, though it sorts them perfectly" {
   tallies = List.filled(each(5, 500), Tally { targets: 1 }) + List.filled(500, Tally { clean: 1 })
-  expect wrong_codes(tallies).is_empty()
+  expect wrong_levels(tallies).is_empty()
 }
 
 test "a small entry is only wrong if the rest are too seldom wrong for chance to explain it" {
   wrong: List<Tally> = [Tally { targets: 30 }, Tally { targets: 30 }, Tally { targets: 3 }]
-  expect wrong_codes(wrong + List.filled(10, Tally { clean: 10 })) == [0, 1, 2]
-  expect wrong_codes(wrong + List.filled(10, Tally { targets: 3, clean: 7 })) == [0, 1]
+  expect wrong_levels(wrong + List.filled(10, Tally { clean: 10 })) == [0, 1, 2]
+  expect wrong_levels(wrong + List.filled(10, Tally { targets: 3, clean: 7 })) == [0, 1]
 }
