@@ -8,6 +8,7 @@ import ./approvals { Approvals }
 import ./findings
 import ./formats { Currency, DateOrder, Format }
 import ./groups
+import ./limits { Count, Limits, Percent }
 import ./listing
 import ./pairing { Choices }
 import ./quoting
@@ -23,19 +24,19 @@ data Options {
   after: cli.File,   // the new system's results
   // approved differences, with the columns field, amount, case, when and reason
   approved: List<cli.File>,
-  key: Text?,                      // the column of case ids, if it isn't the first in CASES
-  ignore: List<Text>,              // leave out this input or result column
-  ignore_input: List<Text>,        // leave out this input, but not a result of the same name
-  text: List<Text>,                // compare this column as written, so that 007 isn't 7
-  thousands: Bool,                 // also read numbers such as 1,200.50
-  currency: Text?,                 // also read numbers that follow this sign, such as £5
-  dates: Text?,                    // also read dates with slashes, in the order dmy or mdy
-  by_input: List<Text>,            // break the results down by this input
-  max_terms: search.Count = 3,     // the most terms in a pattern's condition
-  min_cases: search.Count = 3,     // the fewest mismatches that make a pattern
-  min_share: search.Percent = 50,  // the least percentage of a pattern's cases that disagree
-  samples: Size = 3,               // how many sample cases to show for each pattern
-  list: Bool,                      // print every difference as CSV, in place of the report
+  key: Text?,                // the column of case ids, if it isn't the first in CASES
+  ignore: List<Text>,        // leave out this input or result column
+  ignore_input: List<Text>,  // leave out this input, but not a result of the same name
+  text: List<Text>,          // compare this column as written, so that 007 isn't 7
+  thousands: Bool,           // also read numbers such as 1,200.50
+  currency: Text?,           // also read numbers that follow this sign, such as £5
+  dates: Text?,              // also read dates with slashes, in the order dmy or mdy
+  by_input: List<Text>,      // break the results down by this input
+  max_terms: Count = 3,      // the most terms in a pattern's condition
+  min_cases: Count = 3,      // the fewest mismatches that make a pattern
+  min_share: Percent = 50,   // the least percentage of a pattern's cases that disagree
+  samples: Size = 3,         // how many sample cases to show for each pattern
+  list: Bool,                // print every difference as CSV, in place of the report
 }
 
 Options is cli.Cli {
@@ -130,7 +131,7 @@ fn main() -> u8 {
 
   compared = study.compare(paired, approved)
   mismatches = groups.classify(compared)
-  limits = search.Limits {
+  limits = Limits {
     max_terms: options.max_terms,
     min_cases: options.min_cases,
     min_share: options.min_share,

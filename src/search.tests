@@ -2,6 +2,7 @@
 import random
 import time
 import ./fixtures { study_of }
+import ./limits { Percent }
 
 data Filing { kind: Text, filed: time.Date, sites: Int, region: Text, turnover: Int, luck: Int }
 

@@ -1,19 +1,17 @@
 // Finds a fault in a table of codes, where some values of an input are wrong and the rest aren't.
 // The more of them are wrong, the less any one stands out, so they're weighed together.
+import ./candidates { Entry, total_of }
 import ./evidence { Tally, gain }
-
-// The cases that have one of a feature's levels.
-pub data Entry { level: Size, tally: Tally }
 
 // The score is the gain less the price of choosing the entries.
 pub data Fault { wrong: List<Entry>, rest: Tally, score: F64 }
 
-fn Entry.is_wrong(self) -> Bool { @tally.targets > 0 and @tally.is_sharp() }
+fn is_wrong(entry: Entry) -> Bool { entry.tally.targets > 0 and entry.tally.is_sharp() }
 
 // Returns none if chance could sort the cases of `whole` as well, in one of so many inputs.
 pub fn fault_in(entries: [Entry], whole: Tally, input_count: Size) -> Fault? {
-  var wrong = entries.filter(entry => entry.is_wrong())
-  together = total(wrong)
+  var wrong = entries.filter(is_wrong)
+  together = total_of(wrong)
   price = evidence.price(input_count) + evidence.subset_price(wrong.size, entries.size)
   score = gain(together, whole) - price
   if score <= evidence.full_margin { return none }
@@ -27,10 +25,4 @@ pub fn fault_in(entries: [Entry], whole: Tally, input_count: Size) -> Fault? {
   })
 
   Fault { wrong, rest, score }
-}
-
-pub fn total(entries: [Entry]) -> Tally {
-  var sum = Tally {}
-  for entry in entries { sum = sum.plus(entry.tally) }
-  sum
 }

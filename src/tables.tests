@@ -1,6 +1,6 @@
 fn wrong_levels(tallies: [Tally]) -> List<Size> {
   entries = List.filled_by(tallies.size, level => Entry { level, tally: tallies[level] })
-  fault = fault_in(entries, total(entries), 1) else return []
+  fault = fault_in(entries, total_of(entries), 1) else return []
   fault.wrong.map(entry => entry.level)
 }
 
