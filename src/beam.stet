@@ -9,7 +9,7 @@ const beam_width = 12
 // Returns the conditions that are beyond chance, with the best first.
 pub fn finalists(pool: Pool) -> List<Candidate> {
   if pool.whole.targets < pool.limits.min_cases { return [] }
-  everything = pool.candidate([], pool.whole)
+  everything = pool.everything()
   var beam: List<Candidate> = [everything], found: List<Candidate> = [everything]
   for _ in 0..pool.limits.max_terms {
     beam = most_promising(pool, parallel.map(beam, parent => extensions(pool, parent)).join([]))

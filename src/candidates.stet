@@ -80,6 +80,9 @@ pub fn Pool.candidate(self, take cuts: List<Cut>, tally: Tally) -> Candidate {
   Candidate { cuts, tally, score }
 }
 
+// The condition that has no cuts.
+pub fn Pool.everything(self) -> Candidate { @candidate([], @whole) }
+
 pub fn Pool.counted(self, cuts: [Cut]) -> Candidate {
   @candidate(cuts, tally_of(@roles, @covered(cuts)))
 }
@@ -188,10 +191,11 @@ pub fn Pool.tidied(self, candidate: Candidate) -> Candidate {
   @pruned(cuts)
 }
 
-// Drops each cut that doesn't gain its price beside the others, except for the last `kept`.
-pub fn Pool.pruned(self, cuts: [Cut], kept: Size = 0) -> Candidate {
-  var found = @counted(cuts), at = 0
-  while at < found.cuts.size - kept {
+// Drops each of `cuts` that doesn't gain its price beside the others. The `paid` ones have earned
+// their place in some other way, so they're added without that test.
+pub fn Pool.pruned(self, cuts: [Cut], paid: [Cut] = []) -> Candidate {
+  var found = @counted(cuts + paid), at = 0
+  while at < found.cuts.size - paid.size {
     wider = @counted(without(found.cuts, at))
     needed = @price(found.cuts[at]) + evidence.margin(found.tally, wider.tally)
     if gain(found.tally, wider.tally) > needed { at += 1 } else { (found, at) = (wider, 0) }

@@ -1,7 +1,7 @@
 fn wrong_levels(tallies: [Tally]) -> List<Size> {
   entries = List.filled_by(tallies.size, level => Entry { level, tally: tallies[level] })
-  fault = fault_in(entries, total_of(entries), 1) else return []
-  fault.wrong.map(entry => entry.level)
+  split = split_of(entries, total_of(entries), 1) else return []
+  split.wrong.map(entry => entry.level)
 }
 
 test "an input that's different in every case is no table, though it sorts them perfectly" {
