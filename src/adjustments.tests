@@ -1,5 +1,5 @@
-import ./fixtures { amount }
 import ./formats { Format }
+import ./test_helpers/fixtures { amount }
 
 const names: List<Text> = ["sites", "code", "share per head %"]
 const office = Choices { text: ["code"], format: Format { has_thousands: true, currency: "£" } }

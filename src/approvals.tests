@@ -1,5 +1,5 @@
-import ./fixtures { study_of }
 import ./study { Case }
+import ./test_helpers/fixtures { study_of }
 
 // Compares case a, whose old fee and tax were both 10, with this new row.
 fn compared(after: Str, approved: Str) -> Case {

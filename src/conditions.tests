@@ -1,5 +1,5 @@
-import ./analyst
-import ./fixtures { amount }
+import ./test_helpers/analyst
+import ./test_helpers/fixtures { amount }
 
 // Returns a test's wording, and which of these values pass it.
 fn tried(test: Test, values: Str) -> Text {

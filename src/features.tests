@@ -1,4 +1,4 @@
-import ./fixtures { study_of }
+import ./test_helpers/fixtures { study_of }
 
 table Sample | text: Str {
   blank      | ""

@@ -1,6 +1,6 @@
 import ./cells { Cell }
 import ./conditions { Term }
-import ./fixtures { amount, study_of }
+import ./test_helpers/fixtures { amount, study_of }
 
 // Cases a to d are 5 higher, e is 9 lower, f differs as approved, and g and h agree.
 fn sample() -> Study {

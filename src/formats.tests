@@ -1,5 +1,5 @@
 import time
-import ./fixtures { amount }
+import ./test_helpers/fixtures { amount }
 
 const commas = Format { has_thousands: true }
 const pounds = Format { currency: "£" }

@@ -1,5 +1,5 @@
-import ./fixtures { amount, study_of }
 import ./formats { Format }
+import ./test_helpers/fixtures { amount, study_of }
 
 // Makes a case of each old and new fee in a list such as "10>15 20>25".
 fn mismatches_of(changes: Str, format: Format = Format {}) -> List<Mismatch> {

@@ -1,7 +1,7 @@
 import ./cells { Cell }
 import ./conditions { Term }
 import ./findings { Proposal }
-import ./fixtures { study_of }
+import ./test_helpers/fixtures { study_of }
 
 // Takes lines of id, kind, sites and the new fee. The old fee is 10, and 11 is approved. Returns
 // the samples of "kind is x and sites is 2", each with its similar case.

@@ -1,8 +1,8 @@
 // These tests plant faults in random filings, and expect the search to name them.
 import random
 import time
-import ./fixtures { study_of }
 import ./limits { Percent }
+import ./test_helpers/fixtures { study_of }
 
 data Filing { kind: Text, filed: time.Date, sites: Int, region: Text, turnover: Int, luck: Int }
 

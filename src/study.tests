@@ -1,5 +1,5 @@
 import ./differences { Change }
-import ./fixtures { amount, study_of }
+import ./test_helpers/fixtures { amount, study_of }
 
 // Compares one case, given its rows of id, fee and tax.
 fn compared(before: Str, after: Str) -> Case {

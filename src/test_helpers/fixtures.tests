@@ -1,10 +1,10 @@
 // Builds what the other tests start from, out of CSV text.
-import ./amounts { Amount }
-import ./approvals
-import ./formats { Format }
-import ./pairing
-import ./sheets
-import ./study { Study }
+import ../amounts { Amount }
+import ../approvals
+import ../formats { Format }
+import ../pairing
+import ../sheets
+import ../study { Study }
 
 pub fn amount(text: Str) -> Amount { amounts.read(text) else panic("{text} isn't a number") }
 

@@ -3,11 +3,11 @@
 import random
 import time
 import server/scenarios { CommandResult, run_command }
-import ./analyst
-import ./main
-import ./office { Style }
-import ./recount
-import ./trial { Approval, Case, Difference, Trial, Unit, meets_all }
+import ../main
+import ../test_helpers/analyst
+import ../test_helpers/model { Approval, Case, Difference, Trial, Unit, meets_all }
+import ../test_helpers/office { Style }
+import ../test_helpers/recount
 
 table Trigger   | term: Str {
   word          | `kind is "farm"`

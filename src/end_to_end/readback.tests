@@ -1,6 +1,6 @@
 // Whatever text a file holds, an analyst can read just that text back from the report.
 import server/scenarios { run_command, write_file }
-import ./main
+import ../main
 
 table Piece   | text: Str  | is_seen: Bool {
   letter      | "é"        | true

@@ -1,6 +1,6 @@
 // Runs the real main on approvals of a change of policy.
 import server/scenarios { CommandResult, run_command, write_file }
-import ./main
+import ../main
 
 // Returns what's said of this amount and condition, after the file and the line.
 fn refusal(approval: Str, options: Str = "") -> Text {

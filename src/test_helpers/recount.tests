@@ -4,7 +4,7 @@
 import csv
 import server/scenarios { run_command }
 import ./analyst { signed }
-import ./trial { Approval, Difference, Trial, Verdict, fields, input_of, inputs, meets_all }
+import ./model { Approval, Difference, Trial, Verdict, fields, input_of, inputs, meets_all }
 
 // A difference that isn't approved, with where the list puts it. The rank is 0 if it's unexplained.
 data Mismatch { difference: Difference, group: Text, rank: Int }

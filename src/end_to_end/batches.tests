@@ -1,8 +1,8 @@
-// Runs the whole program on generated cases, and has recount.tests check all that it prints.
+// Runs the whole program on batches of like cases, and has recount.tests check all that it prints.
 import server/scenarios
-import ./main
-import ./recount
-import ./trial { Approval, Case, Trial }
+import ../main
+import ../test_helpers/model { Approval, Case, Trial }
+import ../test_helpers/recount
 
 type Kind = shop | farm | mill
 type Sites = Int where 1 <= it <= 4

@@ -1,7 +1,7 @@
 // Whatever the options say of the columns, no difference in a result goes missing in silence.
 import csv
 import server/scenarios { run_command, write_file }
-import ./main
+import ../main
 
 type Name = id | fee | tax | stamp | note
 
