@@ -1,17 +1,14 @@
 import ./formats { Format }
-import ./test_helpers/fixtures { amount, study_of }
+import ./test_helpers/fixtures { Row, amount, study_of_fees }
 
 // Makes a case of each old and new fee in a list such as "10>15 20>25".
 fn mismatches_of(changes: Str, format: Format = Format {}) -> List<Mismatch> {
-  var cases = "id\n", before = "id,fee\n", after = "id,fee\n"
-  for id, change in changes.words().list() {
+  rows = changes.words().map(change => {
     (was, some(now)) = change.cut('>') else panic("a change has a >")
-    cases.add("{id}\n")
-    before.add("{id},\"{was}\"\n")
-    after.add("{id},\"{now}\"\n")
-  }
+    Row { was, now }
+  })
 
-  classify(study_of(cases, before, after, format: format))
+  classify(study_of_fees("", rows, format: format))
 }
 
 fn grouped(changes: Str, format: Format = Format {}) -> List<Text> {

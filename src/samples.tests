@@ -1,20 +1,17 @@
 import ./cells { Cell }
 import ./conditions { Term }
 import ./findings { Proposal }
-import ./test_helpers/fixtures { study_of }
+import ./test_helpers/fixtures { Row, study_of_fees }
 
 // Takes lines of id, kind, sites and the new fee. The old fee is 10, and 11 is approved. Returns
 // the samples of "kind is x and sites is 2", each with its similar case.
 fn picked(rows: Str, wanted: Size) -> List<Text> {
-  var cases = "id,kind,sites\n", before = "id,fee\n", after = "id,fee\n"
-  for row in rows.words() {
+  cases = rows.words().map(row => {
     [id, kind, sites, fee] = row.split(',').list() else panic("a row has four cells")
-    cases.add("{id},{kind},{sites}\n")
-    before.add("{id},10\n")
-    after.add("{id},{fee}\n")
-  }
+    Row { id, inputs: "{kind},{sites}", was: "10", now: fee }
+  })
 
-  compared = study_of(cases, before, after, "field,amount\nfee,1")
+  compared = study_of_fees("kind,sites", cases, "field,amount\nfee,1")
   mismatches = groups.classify(compared)
   terms: List<Term> = [
     Term { input: 0, test: :equals(Cell("x").value) },

@@ -1,8 +1,9 @@
 // These tests plant faults in random filings, and expect the search to name them.
 import random
 import time
+import ./findings { Findings }
 import ./limits { Percent }
-import ./test_helpers/fixtures { study_of }
+import ./test_helpers/fixtures { Row, study_of_fees }
 
 data Filing { kind: Text, filed: time.Date, sites: Int, region: Text, turnover: Int, luck: Int }
 
@@ -28,24 +29,24 @@ fn discovered(
   seed: Int = 1,
   prefix: Str = "",  // It goes before each turnover, to make a code of it.
 ) -> List<Text> {
-  var rng = random.new(seed), cases = "id,kind,filed,sites,region,turnover\n"
-  var before = "id,fee\n", after = "id,fee\n"
-  for id in 0..count {
+  var rng = random.new(seed)
+  rows = List.filled_by(count, _ => {
     filing = random_filing(edit rng)
-    cases.add(
-      "{id},{filing.kind},{filing.filed},{filing.sites},{filing.region},{prefix}{filing.turnover}\n"
-    )
-    before.add("{id},100\n")
-    after.add("{id},{100 + fault(filing)}\n")
-  }
+    inputs = "{filing.kind},{filing.filed},{filing.sites},{filing.region},{prefix}{filing.turnover}"
+    Row.raised(inputs, fault(filing))
+  })
 
-  patterns_in(cases, before, after, limits)
+  patterns_in("kind,filed,sites,region,turnover", rows, limits)
 }
 
-fn patterns_in(cases: Str, before: Str, after: Str, limits: Limits = Limits {}) -> List<Text> {
-  compared = study_of(cases, before, after)
+fn searched(compared: Study, limits: Limits = Limits {}) -> Findings {
   mismatches = groups.classify(compared)
-  found = findings.assign(compared, mismatches, propose(compared, mismatches, limits))
+  findings.assign(compared, mismatches, propose(compared, mismatches, limits))
+}
+
+fn patterns_in(inputs: Str, rows: [Row], limits: Limits = Limits {}) -> List<Text> {
+  compared = study_of_fees(inputs, rows)
+  found = searched(compared, limits)
   var lines = found.patterns.map(pattern => {
     "{pattern.proposal.symptom.describe()} {pattern.proposal.condition.describe(compared.inputs)}"
   })
@@ -223,17 +224,9 @@ fn unexplained_in_plan(sizes: [Int], is_wrong: fn([Int]) -> Bool) -> Int {
     plan = plan.flat_map(row => List.filled_by(size, value => row + [value]))
   }
 
-  var cases = "id,{List.filled_by(sizes.size, at => "input{at}").join(",")}\n"
-  var before = "id,fee\n", after = "id,fee\n"
-  for id, row in plan {
-    cases.add("{id},{row.map(value => "v{value}").join(",")}\n")
-    before.add("{id},100\n")
-    after.add("{id},{100 + Int(is_wrong(row))}\n")
-  }
-
-  compared = study_of(cases, before, after)
-  mismatches = groups.classify(compared)
-  findings.assign(compared, mismatches, propose(compared, mismatches, Limits {})).unexplained.size
+  inputs = List.filled_by(sizes.size, at => "input{at}").join(",")
+  rows = plan.map(row => Row.raised(row.map(value => "v{value}").join(","), Int(is_wrong(row))))
+  searched(study_of_fees(inputs, rows)).unexplained.size
 }
 
 test "it finds a fault in two inputs, though neither says anything by itself" {
@@ -264,16 +257,13 @@ test "a fault in whether two inputs match is explained, whichever inputs they ar
 test "an exact fault in a rare value is found beside a patchy one in a common value" {
   (seed, percent) = (each(1..4), each(30, 40))
   regions: List<Text> = ["north", "south", "east", "west"]
-  var rng = random.new(seed), cases = "id,region\n", before = "id,fee\n", after = "id,fee\n"
-  for id in 0..3000 {
-    region: Text = if id < 20 { "isle" } else { regions[rng.below(4)] }
-    is_wrong = region == "isle" or (region == "north" and rng.below(100) < percent)
-    cases.add("{id},{region}\n")
-    before.add("{id},100\n")
-    after.add("{id},{100 + Int(is_wrong)}\n")
-  }
+  var rng = random.new(seed)
+  rows = List.filled_by(3000, at => {
+    region: Text = if at < 20 { "isle" } else { regions[rng.below(4)] }
+    Row.raised(region, Int(region == "isle" or (region == "north" and rng.below(100) < percent)))
+  })
 
-  expect patterns_in(cases, before, after)
+  expect patterns_in("region", rows)
     == [`fee is higher by 1 when region is "isle"`, "some unexplained"]
 }
 
@@ -297,19 +287,14 @@ test "whichever codes are wrong, the patterns cover all of those and no others" 
   is_numeric: Bool,
   seed: u16,
 ) {
-  var rng = random.new(seed), cases = "id,code\n", before = "id,fee\n", after = "id,fee\n"
+  var rng = random.new(seed), rows = List<Row>()
+  prefix = if is_numeric { "" } else { "P" }
   wrong = List.filled_by(codes, _ => rng.below(100) < percent)
   for code, is_wrong in wrong {
-    for turn in 0..fewest + rng.below(4) {
-      cases.add("{code}/{turn},{if is_numeric { "" } else { "P" }}{code}\n")
-      before.add("{code}/{turn},100\n")
-      after.add("{code}/{turn},{100 + Int(is_wrong)}\n")
-    }
+    rows.grow_by(fewest + rng.below(4), Row.raised("{prefix}{code}", Int(is_wrong)))
   }
 
-  compared = study_of(cases, before, after)
-  mismatches = groups.classify(compared)
-  found = findings.assign(compared, mismatches, propose(compared, mismatches, Limits { max_terms }))
+  found = searched(study_of_fees("code", rows), Limits { max_terms })
   expect found.unexplained.size == 0
   expect found.patterns.sum(pattern => pattern.coverage.agreeing) == 0
   if not is_numeric and wrong.count(each => not each) <= max_terms {
@@ -352,25 +337,20 @@ test "a gap in a range makes two patterns, and not one for each value" {
 
 test "a code isn't named because chance made all of its cases wrong" {
   (codes, cases_each, percent) = (each(20, 500), each(3, 5, 15), each(10, 50, 80))
-  var rng = random.new(1), cases = "id,code\n", before = "id,fee\n", after = "id,fee\n"
-  for id in 0..codes * cases_each {
-    cases.add("{id},P{id % codes}\n")
-    before.add("{id},100\n")
-    after.add("{id},{100 + Int(rng.below(100) < percent)}\n")
-  }
+  var rng = random.new(1)
+  rows = List.filled_by(codes * cases_each, at => {
+    Row.raised("P{at % codes}", Int(rng.below(100) < percent))
+  })
 
-  expect patterns_in(cases, before, after) == ["some unexplained"]
+  expect patterns_in("code", rows) == ["some unexplained"]
 }
 
 test "a wrong range stays one pattern, though a commoner value is wrong too" {
-  var cases = "id,area\n", before = "id,fee\n", after = "id,fee\n"
-  for id in 0..6000 {
-    area = max(id / 40 - 50, 0)
-    cases.add("{id},{area}\n")
-    before.add("{id},100\n")
-    after.add("{id},{100 + Int(area == 0 or area >= 70)}\n")
-  }
+  rows = List.filled_by(6000, at => {
+    area = max(at / 40 - 50, 0)
+    Row.raised("{area}", Int(area == 0 or area >= 70))
+  })
 
-  expect patterns_in(cases, before, after)
+  expect patterns_in("area", rows)
     == ["fee is higher by 1 when area is 0", "fee is higher by 1 when area is at least 70"]
 }
