@@ -1,6 +1,6 @@
 // Runs the real main with --by.
 import server/scenarios { CommandResult, run_command, write_file }
-import ./main
+import ./test_helpers/command { added_sections, with_files }
 
 const regions = """
   id,region,type
@@ -18,22 +18,8 @@ const old_fees = "id,fee,levy\nA,100,10\nB,100,10\nC,80,10\nD,80,10\nE,100,10\nF
 const new_fees =
   "id,fee,levy\nA,100,10\nB,125,12\nC,67.50,10\nD,130,10\nE,100,10\nF,100,10\nG,80,10"
 
-fn with_files(cases: Str, before: Str, after: Str, scene: fn()) {
-  scenarios.run(main.main, autostart: false, () => {
-    write_file("cases", cases)
-    write_file("old", before)
-    write_file("new", after)
-    scene()
-  })
-}
-
-// Returns the sections that `by_options` adds, and checks that it changes nothing else.
-fn added_sections(by_options: Str, other_options: Str = "") -> Text {
-  result = run_command("cases old new {other_options} {by_options}")
-  sections = result.stdout.trim_end().split_text("\n\n")
-  rest = sections.filter(each => not each.starts_with("BY ")).join("\n\n") + "\n"
-  expect CommandResult { ..result, stdout: rest } == run_command("cases old new {other_options}")
-  sections.filter(each => each.starts_with("BY ")).join("\n\n")
+fn broken_down(by_options: Str, other_options: Str = "") -> Text {
+  added_sections(by_options, "cases old new {other_options}").join("\n\n")
 }
 
 test "a row has its cases and what its mismatches come to, and the most disagreeing is first"
@@ -114,7 +100,7 @@ test "approved differences are left out, while text and missing results only dis
   after = "id,fee,levy\nA,100,10\nB,100,10.25\nC,85,10\nD,85,11\nF,n/a,10\nG,80,10"
   with_files(regions, old_fees, after, () => {
     write_file("ok", "field,amount,when\n" + `fee,+5,"type is ""renewal"""`)
-    expect added_sections("--by region", "--approved ok") == """
+    expect broken_down("--by region", "--approved ok") == """
       BY region
         region  cases  disagreeing   levy
         north       3            3  +1.25
@@ -132,7 +118,7 @@ test "approved differences are left out, while text and missing results only dis
 test "opposite errors in a row don't cancel out" with scenarios {
   after = "id,fee,levy\nA,125,10\nB,175,10\nC,80,10\nD,67.50,10\nE,100,10\nF,100,10\nG,55,10"
   with_files(regions, old_fees, after, () => {
-    expect added_sections("--by region") == """
+    expect broken_down("--by region") == """
       BY region
         region  cases  disagreeing             fee
         west        2            2     +25 and -25
@@ -147,7 +133,7 @@ test "equal numbers share a row outside a --text column, and so do blanks" with 
   cases = "id,sites,code\nA,2.0,007\nB,,7\nC,2,7\nD,1,007\nE, ,"
   before = "id,fee\nA,100\nB,100\nC,100\nD,100\nE,100"
   with_files(cases, before, "id,fee\nA,100\nB,100\nC,1300\nD,100\nE,97", () => {
-    expect added_sections("--by sites --by code", "--text code") == """
+    expect broken_down("--by sites --by code", "--text code") == """
       BY sites
         sites    cases  disagreeing     fee
         2.0          2            1  +1,200
@@ -166,7 +152,7 @@ test "equal numbers share a row outside a --text column, and so do blanks" with 
 test "a date has one row however it's written, and a change of text has no column" with scenarios {
   cases = "id,filed\nA,2026-03-01\nB,27/02/2026\nC,2026-02-27"
   with_files(cases, "id,status\nA,ok\nB,ok\nC,ok", "id,status\nA,ok\nB,ok\nC,held", () => {
-    expect added_sections("--by filed", "--dates dmy") == """
+    expect broken_down("--by filed", "--dates dmy") == """
       BY filed
         filed       cases  disagreeing
         27/02/2026      2            1
@@ -178,7 +164,7 @@ test "a date has one row however it's written, and a change of text has no colum
 test "a value that could be misread is quoted, as in a sample" with scenarios {
   fees = "id,fee\nA,1\nB,1\nC,1\nD,1"
   with_files("id,region\nA,(blank)\nB,\nC,west\u{a0}\nD,west", fees, fees, () => {
-    expect added_sections("--by region").lines()[2..] == [
+    expect broken_down("--by region").lines()[2..] == [
       `  "(blank)"         1            0`,
       `  (blank)           1            0`,
       `  "west\u{a0}"      1            0`,
@@ -189,7 +175,7 @@ test "a value that could be misread is quoted, as in a sample" with scenarios {
 
 test "a line break in an input's name doesn't break its section" with scenarios {
   with_files("id,\"home\nregion\"\nA,west", "id,fee\nA,1", "id,fee\nA,2", () => {
-    expect added_sections("--by 'home\nregion'") == """
+    expect broken_down("--by 'home\nregion'") == """
       BY home\u{fffd}region
         home\u{fffd}region  cases  disagreeing  fee
         west             1            1   +1

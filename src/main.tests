@@ -1,15 +1,8 @@
 // These tests run the real main on a simulated machine.
 import csv
 import server/scenarios { CommandResult, run_command, start_command, write_file }
-
-fn with_files(cases: Str, before: Str, after: Str, scene: fn()) {
-  scenarios.run(main, autostart: false, () => {
-    write_file("cases", cases)
-    write_file("old", before)
-    write_file("new", after)
-    scene()
-  })
-}
+import ./test_helpers/command { with_files, with_rows }
+import ./test_helpers/fixtures { Row }
 
 fn with_one_case(scene: fn()) {
   with_files("id,x\na,1", "id,fee\na,5", "id,fee\na,5.00", scene)
@@ -463,15 +456,16 @@ test "--dates reads results with slashes" with scenarios {
 }
 
 test "a fault in February is found in inputs with slashes" with scenarios {
-  var cases = "id,filed\n", before = "id,fee\n", after = "id,fee\n"
-  for id in 0..48 {
-    month = id / 4 % 6 + 1
-    cases.add("C{id},{month}/{[2, 11, 19, 27][id % 4]}/{2025 + id / 24}\n")
-    before.add("C{id},EUR{100 + id}\n")
-    after.add("C{id},{if month == 2 { 125 + id } else { 100 + id }}\n")
-  }
+  rows = List.filled_by(48, at => {
+    month = at / 4 % 6 + 1
+    Row {
+      inputs: "{month}/{[2, 11, 19, 27][at % 4]}/{2025 + at / 24}",
+      was: "EUR{100 + at}",
+      now: "{if month == 2 { 125 + at } else { 100 + at }}",
+    }
+  })
 
-  with_files(cases, before, after, () => {
+  with_rows("filed", "fee", rows, () => {
     expected = """
       Cases compared                48
         agreeing                    40

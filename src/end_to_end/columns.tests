@@ -1,7 +1,8 @@
 // Whatever the options say of the columns, no difference in a result goes missing in silence.
 import csv
-import server/scenarios { run_command, write_file }
-import ../main
+import server/scenarios { run_command }
+import ../test_helpers/command { with_files, with_rows }
+import ../test_helpers/fixtures { Row }
 
 type Name = id | fee | tax | stamp | note
 
@@ -12,11 +13,8 @@ fn columns_of(names: [Name]) -> List<Text> {
   Set.of(names.filter(each => each != :id).map(each => copy each.name)).keys()
 }
 
-fn write_case(file: Str, columns: [Text], value: Str) {
-  write_file(
-    file,
-    "id{columns.map(name => ",{name}").join("")}\na{",{value}".repeat(columns.size)}",
-  )
+fn one_case(columns: [Text], value: Str) -> Text {
+  "id{columns.map(name => ",{name}").join("")}\na{",{value}".repeat(columns.size)}"
 }
 
 fn named_in(report: Str) -> List<Text> {
@@ -46,10 +44,7 @@ test "every result is either compared or named in the report as not compared" (
     if each == :id or layout.inputs.has(each) { command.add(" --ignore-input {each.name}") }
   }
 
-  scenarios.run(main.main, autostart: false, () => {
-    write_case("cases", inputs, "0")
-    write_case("old", before, "1")
-    write_case("new", after, "2")
+  with_files(one_case(inputs, "0"), one_case(before, "1"), one_case(after, "2"), () => {
     compared = csv.rows(run_command("{command} --list").stdout, ',')[1..].map(row => row[1])
     named = named_in(run_command(command).stdout)
     expect (compared + named).sorted() == results.sorted()
@@ -63,22 +58,17 @@ const codes: List<Text> = [
 ]
 
 test "two cells of a --text column agree just if they're written the same" with scenarios {
-  var cases = "id\n", before = "id,code\n", after = "id,code\n", differing = List<Text>()
+  var rows = List<Row>(), differing = List<Text>()
   for i, was in codes {
     for j, now in codes {
-      cases.add("{i}-{j}\n")
-      before.add("{i}-{j},\"{was}\"\n")
-      after.add("{i}-{j},\"{now}\"\n")
+      rows.push(Row { id: "{i}-{j}", was, now })
       if was.trim() != now.trim() { differing.push("{i}-{j}") }
     }
   }
 
   formats = each("", "--thousands --currency £ --dates dmy")
-  scenarios.run(main.main, autostart: false, () => {
-    write_file("cases", cases)
-    write_file("old", before)
-    write_file("new", after)
-    rows = csv.rows(run_command("cases old new --list --text code {formats}").stdout, ',')
-    expect rows[1..].map(row => row[0]).sorted() == differing.sorted()
+  with_rows("", "code", rows, () => {
+    listed = csv.rows(run_command("cases old new --list --text code {formats}").stdout, ',')
+    expect listed[1..].map(row => row[0]).sorted() == differing.sorted()
   })
 }

@@ -2,8 +2,9 @@
 // check all that the program prints about them.
 import random
 import time
-import server/scenarios { CommandResult, run_command }
+import server/scenarios { run_command }
 import ../main
+import ../test_helpers/command { added_sections }
 import ../test_helpers/analyst
 import ../test_helpers/model { Approval, Case, Difference, Trial, Unit, meets_all }
 import ../test_helpers/office { Style }
@@ -255,12 +256,7 @@ test "--by changes nothing else in the report, nor the exit code" (
   run = planted(seed, count.size, faults, sign_offs)
   scenarios.run(main.main, autostart: false, () => {
     run.write_files()
-    result = run_command(Trial { ..run, by_inputs: [input] }.arguments())
-    sections = result.stdout.trim_end().split_text("\n\n")
-    rest = sections.filter(each => not each.starts_with("BY "))
-    expect rest.size == sections.size - 1
-    expect CommandResult { ..result, stdout: rest.join("\n\n") + "\n" }
-      == run_command(run.arguments())
+    expect added_sections("--by {model.inputs[input]}", run.arguments()).size == 1
   })
 }
 

@@ -1,12 +1,14 @@
 // Runs the real main on approvals of a change of policy.
 import server/scenarios { CommandResult, run_command, write_file }
-import ../main
+import ../test_helpers/command { with_files }
+
+fn with_two_cases(scene: fn()) {
+  cases = "id,type,sites\nA,renewal,2\nB,new,1\n"
+  with_files(cases, "id,fee\nA,100\nB,100\n", "id,fee\nA,105\nB,100\n", scene)
+}
 
 // Returns what's said of this amount and condition, after the file and the line.
 fn refusal(approval: Str, options: Str = "") -> Text {
-  write_file("cases", "id,type,sites\nA,renewal,2\nB,new,1\n")
-  write_file("old", "id,fee\nA,100\nB,100\n")
-  write_file("new", "id,fee\nA,105\nB,100\n")
   write_file("ok", "field,amount,when\nfee,{approval}\n")
   result = run_command("cases old new --approved ok {options}")
   expect result.exit_code == 2 and result.stdout == ""
@@ -15,7 +17,7 @@ fn refusal(approval: Str, options: Str = "") -> Text {
 
 test "a condition may name only an input that isn't ignored" with scenarios {
   complaint = "a term must begin with an input that isn't ignored"
-  scenarios.run(main.main, autostart: false, () => {
+  with_two_cases(() => {
     expect refusal(`5,"type is ""renewal"" and branches is at least 2"`)
       == "{complaint}: branches is at least 2"
     expect refusal("5,id is 2") == "{complaint}: id is 2"
@@ -27,7 +29,7 @@ test "a condition may name only an input that isn't ignored" with scenarios {
 }
 
 test "a condition's values must be of a kind that their input can have" with scenarios {
-  scenarios.run(main.main, autostart: false, () => {
+  with_two_cases(() => {
     expect refusal(`5,"sites is not ""2"""`)
       == `sites would read this as a number, a date or a blank, so it can't be quoted: "2"`
     expect refusal("5,sites is 2", "--text sites")
@@ -36,7 +38,7 @@ test "a condition's values must be of a kind that their input can have" with sce
 }
 
 test "a rate needs an input that's read as numbers, and at most four places" with scenarios {
-  scenarios.run(main.main, autostart: false, () => {
+  with_two_cases(() => {
     expect refusal("5 per sites,", "--ignore-input sites")
       == `the amount "5 per sites" must name an input that isn't ignored`
     expect refusal("5 per sites,", "--text sites")
@@ -47,34 +49,28 @@ test "a rate needs an input that's read as numbers, and at most four places" wit
 }
 
 test "a rate and a percentage are read beside exported forms" with scenarios {
-  scenarios.run(main.main, autostart: false, () => {
-    write_file(
-      "cases.csv",
-      """
-        id,filed,sites
-        A,27/02/2026,2
-        B,1/2/2026,3
-        C,2/3/2026,2
-        D,3/2/2026,
-        E,4/2/2026,2
-        F,5/3/2026,1
-        G,6/2/2026,0
-        """,
-    )
-    write_file(
-      "old.csv",
-      """
-        id,fee
-        A,"£1,200"
-        B,£100
-        C,£100
-        D,£100
-        E,£100
-        F,£100.50
-        G,£0
-        """,
-    )
-    write_file("new.csv", "id,fee\nA,1205\nB,107.50\nC,105\nD,102.50\nE,95\nF,99.49\nG,0\n")
+  cases = """
+    id,filed,sites
+    A,27/02/2026,2
+    B,1/2/2026,3
+    C,2/3/2026,2
+    D,3/2/2026,
+    E,4/2/2026,2
+    F,5/3/2026,1
+    G,6/2/2026,0
+    """
+  before = """
+    id,fee
+    A,"£1,200"
+    B,£100
+    C,£100
+    D,£100
+    E,£100
+    F,£100.50
+    G,£0
+    """
+  after = "id,fee\nA,1205\nB,107.50\nC,105\nD,102.50\nE,95\nF,99.49\nG,0\n"
+  with_files(cases, before, after, () => {
     write_file(
       "ok.csv",
       """
@@ -113,28 +109,24 @@ test "a rate and a percentage are read beside exported forms" with scenarios {
         E     fee    £100      95  -5
 
       """
-    expect run_command(
-      "cases.csv old.csv new.csv --approved ok.csv --thousands --currency £ --dates dmy"
-    ) == CommandResult { exit_code: 1, stdout: report }
+    expect run_command("cases old new --approved ok.csv --thousands --currency £ --dates dmy")
+      == CommandResult { exit_code: 1, stdout: report }
   })
 }
 
 test "a case's own approval is credited first, then a condition, then the earliest" with scenarios {
-  scenarios.run(main.main, autostart: false, () => {
-    write_file(
-      "cases.csv",
-      """
-        id,type,sites
-        A,renewal,1
-        B,renewal,1
-        C,new,1
-        D,new,2
-        E,new,2
-        F,new,2
-        """,
-    )
-    write_file("old.csv", "id,fee\nA,100\nB,100\nC,100\nD,100\nE,200\nF,100\n")
-    write_file("new.csv", "id,fee\nA,105\nB,105\nC,105\nD,105\nE,205\nF,109\n")
+  cases = """
+    id,type,sites
+    A,renewal,1
+    B,renewal,1
+    C,new,1
+    D,new,2
+    E,new,2
+    F,new,2
+    """
+  before = "id,fee\nA,100\nB,100\nC,100\nD,100\nE,200\nF,100\n"
+  after = "id,fee\nA,105\nB,105\nC,105\nD,105\nE,205\nF,109\n"
+  with_files(cases, before, after, () => {
     write_file(
       "a.csv",
       """
@@ -189,7 +181,7 @@ test "a case's own approval is credited first, then a condition, then the earlie
         F     fee    100  109  +9
 
       """
-    expect run_command("cases.csv old.csv new.csv --approved a.csv --approved b.csv")
+    expect run_command("cases old new --approved a.csv --approved b.csv")
       == CommandResult { exit_code: 1, stdout: report }
     listing = """
       \u{feff}case,field,old,new,difference,status,pattern,group,reason
@@ -201,52 +193,43 @@ test "a case's own approval is credited first, then a condition, then the earlie
       E,fee,200,205,5,approved,,,Flat
 
       """
-    expect run_command("cases.csv old.csv new.csv --approved a.csv --approved b.csv --list")
+    expect run_command("cases old new --approved a.csv --approved b.csv --list")
       == CommandResult { exit_code: 1, stdout: listing }
   })
 }
 
 test "a condition excuses only its own cases, and shows where it was forgotten" with scenarios {
-  scenarios.run(main.main, autostart: false, () => {
-    write_file(
-      "cases.csv",
-      """
-        id,type
-        A,renewal
-        B,new
-        C,renewal
-        D,renewal
-        E,renewal
-        F,new
-        G,renewal
-        """,
-    )
-    write_file(
-      "old.csv",
-      """
-        id,fee,levy
-        A,100,1
-        B,100,1
-        C,100,1
-        D,100,1
-        E,100,1
-        F,100,1
-        G,n/a,1
-        """,
-    )
-    write_file(
-      "new.csv",
-      """
-        id,fee,levy
-        A,105,1
-        B,105,1
-        C,100,1
-        D,95,1
-        E,100,6
-        F,100,1
-        G,n/a,1
-        """,
-    )
+  cases = """
+    id,type
+    A,renewal
+    B,new
+    C,renewal
+    D,renewal
+    E,renewal
+    F,new
+    G,renewal
+    """
+  before = """
+    id,fee,levy
+    A,100,1
+    B,100,1
+    C,100,1
+    D,100,1
+    E,100,1
+    F,100,1
+    G,n/a,1
+    """
+  after = """
+    id,fee,levy
+    A,105,1
+    B,105,1
+    C,100,1
+    D,95,1
+    E,100,6
+    F,100,1
+    G,n/a,1
+    """
+  with_files(cases, before, after, () => {
     write_file(
       "ok.csv",
       """
@@ -289,30 +272,27 @@ test "a condition excuses only its own cases, and shows where it was forgotten" 
         E     levy     1    6  +5
 
       """
-    expect run_command("cases.csv old.csv new.csv --approved ok.csv")
+    expect run_command("cases old new --approved ok.csv")
       == CommandResult { exit_code: 1, stdout: report }
   })
 }
 
 test "a percentage excuses only its rounded amount, and isn't missed where that's 0"
     with scenarios {
-  scenarios.run(main.main, autostart: false, () => {
-    write_file("cases.csv", "id,type\nA,x\nB,x\nC,x\nD,x\nE,x\nF,x\nG,x\nH,x\n")
-    write_file("old.csv", "id,fee\nA,101\nB,101\nC,-101\nD,200\nE,0\nF,0.10\nG,100\nH,200\n")
-    write_file(
-      "new.csv",
-      """
-        id,fee
-        A,104.54
-        B,104.53
-        C,-97.46
-        D,193
-        E,0
-        F,0.10
-        G,100.00
-        H,207
-        """,
-    )
+  cases = "id,type\nA,x\nB,x\nC,x\nD,x\nE,x\nF,x\nG,x\nH,x\n"
+  before = "id,fee\nA,101\nB,101\nC,-101\nD,200\nE,0\nF,0.10\nG,100\nH,200\n"
+  after = """
+    id,fee
+    A,104.54
+    B,104.53
+    C,-97.46
+    D,193
+    E,0
+    F,0.10
+    G,100.00
+    H,207
+    """
+  with_files(cases, before, after, () => {
     write_file("ok.csv", "field,amount,reason\nfee,3.50%,Yearly rise\n")
     report = """
       Cases compared                8
@@ -346,28 +326,25 @@ test "a percentage excuses only its rounded amount, and isn't missed where that'
         D     fee    200     193  -7
 
       """
-    expect run_command("cases.csv old.csv new.csv --approved ok.csv")
+    expect run_command("cases old new --approved ok.csv")
       == CommandResult { exit_code: 1, stdout: report }
   })
 }
 
 test "a condition of four terms has its samples in the order of the cases" with scenarios {
-  scenarios.run(main.main, autostart: false, () => {
-    write_file(
-      "cases.csv",
-      """
-        id,trade name,code,filed,region
-        A,"Fish and ""Chips""\",007,2026-02-28,n
-        B,"Fish and ""Chips""\",7,2026-02-28,n
-        C,"Fish and ""Chips""\",007,2026-02-27,n
-        Z,"Fish and ""Chips""\",007,2026-03-01,s
-        Y,"Fish and ""Chips""\",007,2026-03-07,s
-        X,"Fish and ""Chips""\",007,2026-03-08,s
-        W,"Fish and ""Chips""\",007,2026-03-08,
-        """,
-    )
-    write_file("old.csv", "id,fee\nA,50\nB,50\nC,50\nW,50\nX,50\nY,50\nZ,50\n")
-    write_file("new.csv", "id,fee\nA,30\nB,30\nC,30\nW,50\nX,50\nY,50\nZ,50\n")
+  cases = """
+    id,trade name,code,filed,region
+    A,"Fish and ""Chips""\",007,2026-02-28,n
+    B,"Fish and ""Chips""\",7,2026-02-28,n
+    C,"Fish and ""Chips""\",007,2026-02-27,n
+    Z,"Fish and ""Chips""\",007,2026-03-01,s
+    Y,"Fish and ""Chips""\",007,2026-03-07,s
+    X,"Fish and ""Chips""\",007,2026-03-08,s
+    W,"Fish and ""Chips""\",007,2026-03-08,
+    """
+  before = "id,fee\nA,50\nB,50\nC,50\nW,50\nX,50\nY,50\nZ,50\n"
+  after = "id,fee\nA,30\nB,30\nC,30\nW,50\nX,50\nY,50\nZ,50\n"
+  with_files(cases, before, after, () => {
     write_file(
       "ok.csv",
       """
@@ -406,15 +383,14 @@ test "a condition of four terms has its samples in the order of the cases" with 
         C     fee     50   30  -20
 
       """
-    expect run_command("cases.csv old.csv new.csv --approved ok.csv --text code --samples 2")
+    expect run_command("cases old new --approved ok.csv --text code --samples 2")
       == CommandResult { exit_code: 1, stdout: report }
   })
 }
 
 test "a line counts a case once, and only if one of its approvals reaches it" with scenarios {
-  scenarios.run(main.main, autostart: false, () => {
-    write_file("cases", "id\nA\n\"B, C\"\nD")
-    write_file("old", "id,fee,code,ran\nA,9,9,9\n\"B, C\",9,9,9\nD,9,9,9")
+  results = "id,fee,code,ran\nA,9,9,9\n\"B, C\",9,9,9\nD,9,9,9"
+  with_files("id\nA\n\"B, C\"\nD", results, results, () => {
     write_file(
       "ok",
       """
