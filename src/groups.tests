@@ -1,4 +1,6 @@
+import server/scenarios { run_command }
 import ./formats { Format }
+import ./test_helpers/command { exact_pattern, patterns, with_rows }
 import ./test_helpers/fixtures { Row, amount, study_of_fees }
 
 // Makes a case of each old and new fee in a list such as "10>15 20>25".
@@ -171,4 +173,42 @@ test "such a group keeps a number's digits if all of its cells have the same" {
 
 test "two such changes are too few for a group, even when they're spelled the shortest way" {
   expect grouped("5>n/a 5>n/a") == ["2: fee has assorted changes of text"]
+}
+
+test "values that doubled aren't said to be higher by 10%" with scenarios {
+  rows = List.filled(10, Row { inputs: "renewal", was: "0.0400", now: "0.0440" })
+    + List.filled(10, Row { inputs: "renewal", was: "0.0500", now: "0.0550" })
+    + List.filled(15, Row { inputs: "new", was: "0.0100", now: "0.0200" })
+    + List.filled(40, Row { inputs: "transfer", was: "0.0300", now: "0.0300" })
+  with_rows("type", "fee", rows, () => {
+    expect patterns() == [
+      exact_pattern(
+        1,
+        `fee is higher by 10% when type is "renewal"`,
+        20,
+        ", totaling +0.09 (from +0.004 to +0.005)",
+      ),
+      exact_pattern(
+        2,
+        `fee is higher by 0.01 when type is "new"`,
+        15,
+        ", totaling +0.15 (+0.01 each)",
+      ),
+    ]
+  })
+}
+
+test "a dropped charge and an added one are two patterns, and neither has an amount"
+    with scenarios {
+  rows = List.filled_by(30, at => Row { inputs: "new", was: "{10 + at}", now: "" })
+    + List.filled_by(20, at => Row { inputs: "renewal", was: "", now: "{50 + at}" })
+    + List.filled(60, Row { inputs: "transfer", was: "5", now: "5" })
+  with_rows("type", "levy", rows, () => {
+    expect patterns() == [
+      exact_pattern(1, `levy becomes blank when type is "new"`, 30, ""),
+      exact_pattern(2, `levy is no longer blank when type is "renewal"`, 20, ""),
+    ]
+
+    expect not run_command("cases old new").stdout.contains("TOTALS")
+  })
 }

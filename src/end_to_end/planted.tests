@@ -4,8 +4,8 @@ import random
 import time
 import server/scenarios { run_command }
 import ../main
-import ../test_helpers/command { added_sections }
 import ../test_helpers/analyst
+import ../test_helpers/command { added_sections }
 import ../test_helpers/model { Approval, Case, Difference, Trial, Unit, meets_all }
 import ../test_helpers/office { Style }
 import ../test_helpers/recount

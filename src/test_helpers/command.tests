@@ -26,3 +26,20 @@ pub fn added_sections(by_options: Str, arguments: Str = "cases old new") -> List
   expect CommandResult { ..result, stdout: rest } == run_command(arguments)
   sections.filter(each => each.starts_with("BY "))
 }
+
+// Returns each entry of PATTERNS, without its samples.
+pub fn patterns() -> List<Text> {
+  result = run_command("cases old new --samples 0")
+  expect result.exit_code == 1
+  section = result.stdout.cut_text("PATTERNS\n").1 else return []
+  section.cut_text("UNEXPLAINED").0.trim_end().split_text("\n\n").map(entry => copy entry)
+}
+
+// Words a pattern that explains every case that it covers.
+pub fn exact_pattern(rank: Int, headline: Str, cases: Int, total: Str) -> Text {
+  """
+    {rank}. {headline}
+       Explains {cases} mismatches{total}.
+       Covers {cases} cases: {cases} disagreeing, 0 agreeing.
+    """
+}
