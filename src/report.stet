@@ -3,18 +3,18 @@ import parallel
 import printf
 import unicode
 import ./amounts
+import ./approval_sections
 import ./approvals { Approvals }
 import ./breakdown
 import ./cells { Cell }
 import ./differences { Difference, is_agreed }
 import ./findings { Findings, Pattern }
 import ./groups { Mismatch, Totals }
+import ./layout { indented, section }
 import ./quoting
-import ./rules { Rule }
 import ./samples { Sample, Sampler }
 import ./study { Case, Study }
 import ./summary { Summary }
-import ./unchanged
 
 pub fn text(
   compared: Study,
@@ -31,9 +31,9 @@ pub fn text(
   sections = [
     summary_section(summary.of(compared, found), found.patterns.size),
     uncompared_section(compared.uncompared),
-    approvals_section(compared, approved),
-    unused_approvals_section(compared, approved),
-    unchanged_section(compared, approved, sample_count),
+    approval_sections.differences(compared, approved),
+    approval_sections.unused(compared, approved),
+    approval_sections.unchanged_cases(compared, approved, sample_count),
     by_inputs
       .map(input => breakdown_section(compared, mismatches, totals.keys(), input))
       .join("\n"),
@@ -43,21 +43,6 @@ pub fn text(
     unexplained_section(compared, found.unexplained),
   ]
   sections.filter(each => not each.is_empty()).join("\n")
-}
-
-// Returns a table under a title, or nothing if it has no rows.
-fn section(
-  title: Str,
-  header: List<Text>,
-  alignments: [unicode.Align],
-  rows: List<List<Text>>,
-) -> Text {
-  if rows.is_empty() { return "" }
-  "{title}\n{indented("  ", unicode.format_table([header] + rows, alignments))}"
-}
-
-fn indented(margin: Str, lines: Str) -> Text {
-  lines.lines().map(line => "{margin}{line.trim_end()}\n").join("")
 }
 
 fn summary_section(counted: Summary, pattern_count: Size) -> Text {
@@ -77,58 +62,6 @@ fn summary_section(counted: Summary, pattern_count: Size) -> Text {
 fn uncompared_section(results: [Text]) -> Text {
   if results.is_empty() { return "" }
   "Results not compared: {results.map(quoting.in_list).join(", ")}\n"
-}
-
-fn approvals_section(compared: Study, approved: Approvals) -> Text {
-  rows = summary.approval_counts(compared, approved).map((row, count) => {
-    rule_row(compared, row.rule, count.with_commas(), row.reason)
-  })
-
-  header: List<Text> = ["field", "amount", "cases", "when", "reason"]
-  rules_section(approved, "APPROVED DIFFERENCES", header, [:left, :right, :right], rows)
-}
-
-fn unused_approvals_section(compared: Study, approved: Approvals) -> Text {
-  rows = summary.unused_approvals(compared, approved).map(scope => {
-    case = scope.case.map(id => quoting.if_needed(id)) else "(any)"
-    rule_row(compared, scope.rule, case, approved.reasons[scope])
-  })
-
-  header: List<Text> = ["field", "amount", "case", "when", "reason"]
-  rules_section(approved, "UNUSED APPROVALS", header, [:left, :right], rows)
-}
-
-fn unchanged_section(compared: Study, approved: Approvals, sample_count: Size) -> Text {
-  rows = unchanged.find(compared, approved, sample_count).map(found => {
-    ids = found.samples.map(quoting.in_list).join(", ")
-    rule_row(compared, found.row.rule, found.cases.with_commas(), ids)
-  })
-
-  header: List<Text> = ["field", "amount", "cases", "when", "samples"]
-  rules_section(approved, "APPROVED BUT UNCHANGED", header, [:left, :right, :right], rows)
-}
-
-const when_column = 3
-
-fn rule_row(compared: Study, rule: Rule, cases: Text, remark: Text) -> List<Text> {
-  amount = rule.amount.describe(compared.inputs)
-  [quoting.if_needed(rule.field), amount, cases, rule.condition.words(compared.inputs), remark]
-}
-
-// Leaves out the column of conditions if no approval has one.
-fn rules_section(
-  approved: Approvals,
-  title: Str,
-  take header: List<Text>,
-  alignments: [unicode.Align],
-  take rows: List<List<Text>>,
-) -> Text {
-  if approved.reasons.all((scope, _) => scope.rule.condition.terms.is_empty()) {
-    _ = header.remove(when_column)
-    for edit row in rows { _ = row.remove(when_column) }
-  }
-
-  section(title, header, alignments, rows)
 }
 
 fn breakdown_section(compared: Study, mismatches: [Mismatch], fields: [Text], input: Size) -> Text {
