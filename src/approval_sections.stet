@@ -1,6 +1,5 @@
 // Words the report's three sections on approvals.
 import unicode
-import ./approvals { Approvals }
 import ./layout
 import ./quoting
 import ./rules { Rule }
@@ -8,9 +7,9 @@ import ./study { Study }
 import ./summary
 import ./unchanged
 
-pub fn differences(compared: Study, approved: Approvals) -> Text {
-  counts = summary.approval_counts(compared, approved)
-  about = RuleColumns.of(compared, approved, counts.map((row, _) => row.rule))
+pub fn differences(compared: Study) -> Text {
+  counts = summary.approval_counts(compared)
+  about = RuleColumns.of(compared, counts.map((row, _) => row.rule))
   cases = Column {
     heading: "cases",
     align: :right,
@@ -21,21 +20,25 @@ pub fn differences(compared: Study, approved: Approvals) -> Text {
   section("APPROVED DIFFERENCES", [about.field, about.amount, cases, about.when, reason])
 }
 
-pub fn unused(compared: Study, approved: Approvals) -> Text {
-  scopes = summary.unused_approvals(compared, approved)
-  about = RuleColumns.of(compared, approved, scopes.map(scope => scope.rule))
+pub fn unused(compared: Study) -> Text {
+  scopes = summary.unused_approvals(compared)
+  about = RuleColumns.of(compared, scopes.map(scope => scope.rule))
   case = Column {
     heading: "case",
     cells: scopes.map(scope => scope.case.map(id => quoting.if_needed(id)) else "(any)"),
   }
 
-  reason = Column { heading: "reason", cells: scopes.map(scope => approved.reasons[scope]) }
+  reason = Column {
+    heading: "reason",
+    cells: scopes.map(scope => compared.approvals.reasons[scope]),
+  }
+
   section("UNUSED APPROVALS", [about.field, about.amount, case, about.when, reason])
 }
 
-pub fn unchanged_cases(compared: Study, approved: Approvals, sample_count: Size) -> Text {
-  found = unchanged.find(compared, approved, sample_count)
-  about = RuleColumns.of(compared, approved, found.map(each => each.row.rule))
+pub fn unchanged_cases(compared: Study, sample_count: Size) -> Text {
+  found = unchanged.find(compared, sample_count)
+  about = RuleColumns.of(compared, found.map(each => each.row.rule))
   cases = Column {
     heading: "cases",
     align: :right,
@@ -55,9 +58,10 @@ data Column { heading: Text, align: unicode.Align = :left, cells: List<Text> }
 // There's a `when` in every section if any approval has a condition, and otherwise in none.
 data RuleColumns { field: Column, amount: Column, when: Column? }
 
-fn RuleColumns.of(compared: Study, approved: Approvals, listed: [Rule]) -> RuleColumns {
+fn RuleColumns.of(compared: Study, listed: [Rule]) -> RuleColumns {
   amounts = listed.map(rule => rule.amount.describe(compared.inputs))
-  has_conditions = approved.reasons.any((scope, _) => not scope.rule.condition.terms.is_empty())
+  has_conditions =
+    compared.approvals.reasons.any((scope, _) => not scope.rule.condition.terms.is_empty())
   RuleColumns {
     field: Column { heading: "field", cells: listed.map(rule => quoting.if_needed(rule.field)) },
     amount: Column { heading: "amount", align: :right, cells: amounts },

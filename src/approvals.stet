@@ -149,12 +149,20 @@ pub spec fn Approvals.credits(self, scope: Scope, pair: Pair, difference: Differ
   }
 }
 
-pub fn Approvals.find(self, pair: Pair, difference: Difference) -> Scope? {
-  claim every scope: Scope { (result == scope) == @credits(scope, pair, difference) }
+// The approval at this position is credited, and no other is.
+pub spec fn Approvals.credits_only(self, at: Size, pair: Pair, difference: Difference) -> Bool {
+  at < @reasons.size and every scope: Scope {
+    (@reasons.key_at(at) == scope) == @credits(scope, pair, difference)
+  }
+}
+
+// Returns the position in `reasons` of the approval that's credited with the difference.
+pub fn Approvals.find(self, pair: Pair, difference: Difference) -> Size? {
+  claim if result is some(at) { @credits_only(at, pair, difference) }
   claim (result is not none) == @names(pair, difference)
 
   excusing = @excusing(pair.id, pair, difference) + @excusing(none, pair, difference)
-  @reasons.key_at(try excusing.min_by(at => (@reasons.key_at(at).tier(), at)))
+  excusing.min_by(at => (@reasons.key_at(at).tier(), at))
 }
 
 // Returns the positions of the approvals that have just this `case`, and excuse the difference.
@@ -186,10 +194,4 @@ fn Approvals.excusing(self, case: Text?, pair: Pair, difference: Difference) -> 
 
 pub spec fn Approvals.names(self, pair: Pair, difference: Difference) -> Bool {
   any scope, _ in @reasons { scope.names(pair, difference) }
-}
-
-pub fn Approvals.excuses(self, pair: Pair, difference: Difference) -> Bool {
-  claim result == @names(pair, difference)
-
-  @find(pair, difference) is not none
 }

@@ -32,7 +32,7 @@ test "approvals don't add up, or shrink a larger difference" {
 test "a case with an approved difference keeps its other mismatches" {
   case = compared("a,15,15", "fee,5,")
   expect case.outcome() == :disagrees
-  expect case.approved.map(each => each.field) == ["fee"]
+  expect case.approved.map(each => each.difference.field) == ["fee"]
   expect case.mismatches.map(each => each.field) == ["tax"]
 }
 

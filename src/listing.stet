@@ -1,13 +1,12 @@
 // Lists every difference as CSV, with what became of it, for a spreadsheet.
 import csv
 import ./amounts
-import ./approvals { Approvals }
 import ./differences { Difference }
 import ./findings { Findings }
 import ./groups { Mismatch }
 import ./study { Case, Study }
 
-pub fn text(compared: Study, approved: Approvals, found: Findings) -> Text {
+pub fn text(compared: Study, found: Findings) -> Text {
   var out = csv.Writer.for_people(',', line_ending: :lf)
   out.write_row([
     "case", "field", "old", "new", "difference", "status", "pattern", "group", "reason",
@@ -23,9 +22,9 @@ pub fn text(compared: Study, approved: Approvals, found: Findings) -> Text {
   }
 
   for case in compared.cases {
-    for difference in case.approved {
-      scope = approved.find(case.pair, difference) else panic("it was approved")
-      out.write_row(facts(case, difference) + ["approved", "", "", approved.reasons[scope]])
+    for credit in case.approved {
+      reason = compared.approvals.reasons.value_at(credit.approval)
+      out.write_row(facts(case, credit.difference) + ["approved", "", "", reason])
     }
   }
 

@@ -139,9 +139,9 @@ fn main() -> u8 {
 
   found = findings.assign(compared, mismatches, search.propose(compared, mismatches, limits))
   output = if options.list {
-    listing.text(compared, approved, found)
+    listing.text(compared, found)
   } else {
-    report.text(compared, approved, mismatches, found, options.samples, by_inputs)
+    report.text(compared, mismatches, found, options.samples, by_inputs)
   }
 
   io.with_stdout(print => print(output)) catch e {

@@ -4,7 +4,6 @@ import printf
 import unicode
 import ./amounts
 import ./approval_sections
-import ./approvals { Approvals }
 import ./breakdown
 import ./cells { Cell }
 import ./differences { Difference, is_agreed }
@@ -18,7 +17,6 @@ import ./summary { Summary }
 
 pub fn text(
   compared: Study,
-  approved: Approvals,
   mismatches: [Mismatch],
   found: Findings,
   sample_count: Size,
@@ -31,9 +29,9 @@ pub fn text(
   sections = [
     summary_section(summary.of(compared, found), found.patterns.size),
     uncompared_section(compared.uncompared),
-    approval_sections.differences(compared, approved),
-    approval_sections.unused(compared, approved),
-    approval_sections.unchanged_cases(compared, approved, sample_count),
+    approval_sections.differences(compared),
+    approval_sections.unused(compared),
+    approval_sections.unchanged_cases(compared, sample_count),
     by_inputs
       .map(input => breakdown_section(compared, mismatches, totals.keys(), input))
       .join("\n"),

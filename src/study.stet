@@ -5,32 +5,44 @@ import ./pairing { Pair, Pairing }
 
 pub type Outcome = agrees | approved | disagrees
 
+// An approved difference, with the position of the approval that's credited with it.
+pub data Credit { difference: Difference, approval: Size }
+
 // A mismatch is a difference that isn't approved.
-pub data Case { pair: Pair, approved: List<Difference>, mismatches: List<Difference> }
+pub data Case { pair: Pair, approved: List<Credit>, mismatches: List<Difference> }
 
 // Only `compare` can make a study, so whatever is counted or shown as agreeing really did agree.
 pub type Study {
   pub readonly inputs: List<Text>,
   pub readonly fields: List<Text>,
   pub readonly uncompared: List<Text>,
+  pub readonly approvals: Approvals,
   pub readonly cases: List<Case>,
 }
   claim every case in @cases {
     (case.outcome() == :agrees) == differences.is_agreed(@fields, case.pair)
   }
-  claim every case in @cases { case.approved.all_distinct(each => each.field) }
+  claim every case in @cases { case.approved.all_distinct(each => each.difference.field) }
+  claim every case in @cases { case.is_credited_by(@approvals) }
 
-pub fn compare(take pairing: Pairing, approvals: Approvals) -> Study {
+spec fn Case.is_credited_by(self, approvals: Approvals) -> Bool {
+  every each in @approved {
+    approvals.credits_only(each.approval, @pair, each.difference)
+  }
+}
+
+pub fn compare(take pairing: Pairing, take approvals: Approvals) -> Study {
   proved require pairing.fields.all_distinct(field => field)
   claim result.inputs == (old pairing).inputs and result.fields == (old pairing).fields
   claim result.uncompared == (old pairing).uncompared
+  claim identical(result.approvals, old approvals)
   claim result.cases
-    == (old pairing).pairs.map(pair => compare_case(result.fields, pair, approvals))
+    == (old pairing).pairs.map(pair => compare_case(result.fields, pair, result.approvals))
 
   Pairing { inputs, fields, uncompared, pairs } = take pairing
   var cases = List<Case>()
   for pair in take pairs { cases.push(compare_case(fields, pair, approvals)) }
-  Study { inputs, fields, uncompared, cases }
+  Study { inputs, fields, uncompared, approvals, cases }
 }
 
 fn compare_case(fields: [Text], take pair: Pair, approvals: Approvals) -> Case {
@@ -38,11 +50,17 @@ fn compare_case(fields: [Text], take pair: Pair, approvals: Approvals) -> Case {
   claim (result.outcome() == :agrees) == differences.is_agreed(fields, result.pair)
 
   // A difference is set aside just when an approval names it, and none is lost.
-  claim every each in result.approved { approvals.names(result.pair, each) }
+  claim every each in result.approved { approvals.names(result.pair, each.difference) }
   claim every each in result.mismatches { not approvals.names(result.pair, each) }
-  claim is_permutation(result.approved + result.mismatches, differences.find(fields, result.pair))
+  claim is_permutation(
+    result.approved.map(each => each.difference) + result.mismatches,
+    differences.find(fields, result.pair),
+  )
 
-  claim if fields.all_distinct(field => field) { result.approved.all_distinct(each => each.field) }
+  claim result.is_credited_by(approvals)
+  claim if fields.all_distinct(field => field) {
+    result.approved.all_distinct(each => each.difference.field)
+  }
 
   // Whatever is approved, a case that lacks a result disagrees.
   claim if result.pair.before is none or result.pair.after is none {
@@ -50,8 +68,19 @@ fn compare_case(fields: [Text], take pair: Pair, approvals: Approvals) -> Case {
   }
 
   found = differences.find(fields, pair)
-  approved = found.filter(difference => approvals.excuses(pair, difference))
-  mismatches = found.filter(difference => not approvals.excuses(pair, difference))
+  var approved = List<Credit>(), mismatches = List<Difference>()
+  for at, difference in found {
+    invariant every each in approved {
+      any done in 0..at { each.difference.field == found[done].field }
+    }
+
+    if approvals.find(pair, difference) is some(approval) {
+      approved.push(Credit { difference, approval })
+    } else {
+      mismatches.push(difference)
+    }
+  }
+
   Case { pair, approved, mismatches }
 }
 

@@ -4,7 +4,7 @@ import ./differences { Difference }
 import ./findings { Findings }
 import ./pairing { Pair }
 import ./rules { Rule }
-import ./study { Case, Study }
+import ./study { Case, Credit, Study }
 
 pub data Summary {
   cases: Int,
@@ -54,11 +54,12 @@ spec fn ApprovalRow.excuses(self, approved: Approvals, pair: Pair, difference: D
 }
 
 spec fn ApprovalRow.is_used_by(self, approved: Approvals, case: Case) -> Bool {
-  any difference in case.approved { @excuses(approved, case.pair, difference) }
+  any each in case.approved { @excuses(approved, case.pair, each.difference) }
 }
 
 // Returns how many cases each row's approvals were used for, even if that's 0.
-pub fn approval_counts(compared: Study, approved: Approvals) -> Map<ApprovalRow, Int> {
+pub fn approval_counts(compared: Study) -> Map<ApprovalRow, Int> {
+  spec approved = compared.approvals
   claim every row: ApprovalRow {
     result.has(row)
       == any scope, reason in approved.reasons { row == ApprovalRow { rule: scope.rule, reason } }
@@ -72,7 +73,9 @@ pub fn approval_counts(compared: Study, approved: Approvals) -> Map<ApprovalRow,
   claim result.values().sum() == compared.cases.sum(case => case.approved.size)
 
   var counts = Map<ApprovalRow, Int>()
-  for scope, reason in approved.reasons { counts[ApprovalRow { rule: scope.rule, reason }] = 0 }
+  for scope, reason in compared.approvals.reasons {
+    counts[ApprovalRow { rule: scope.rule, reason }] = 0
+  }
 
   for at, case in compared.cases {
     invariant counts.values().sum() == compared.cases[..at].sum(each => each.approved.size)
@@ -81,39 +84,47 @@ pub fn approval_counts(compared: Study, approved: Approvals) -> Map<ApprovalRow,
     }
 
     spec earlier = counts
-    for done, difference in case.approved {
+    for done, credit in case.approved {
       invariant counts.values().sum() == earlier.values().sum() + done
       invariant every row, count in counts {
         count
           == earlier[row]
-            + if any each in case.approved[..done] { row.excuses(approved, case.pair, each) } {
+            + if any each in case.approved[..done] {
+              row.excuses(approved, case.pair, each.difference)
+            } {
               1
             } else {
               0
             }
       }
 
-      counts[row_of(approved, case.pair, difference)] += 1
+      counts[row_of(compared.approvals, credit)] += 1
     }
   }
 
   counts
 }
 
-fn row_of(approved: Approvals, pair: Pair, difference: Difference) -> ApprovalRow {
-  claim every row: ApprovalRow { (row == result) == row.excuses(approved, pair, difference) }
-  claim difference.field == result.rule.field
+fn row_of(approved: Approvals, credit: Credit) -> ApprovalRow {
+  claim every pair: Pair {
+    if approved.credits_only(credit.approval, pair, credit.difference) {
+      credit.difference.field == result.rule.field and every row: ApprovalRow {
+        (row == result) == row.excuses(approved, pair, credit.difference)
+      }
+    }
+  }
 
-  scope = approved.find(pair, difference) else panic("it was approved")
-  ApprovalRow { rule: scope.rule, reason: approved.reasons[scope] }
+  scope = approved.reasons.key_at(credit.approval)
+  ApprovalRow { rule: scope.rule, reason: approved.reasons.value_at(credit.approval) }
 }
 
 spec fn is_credited(approved: Approvals, scope: Scope, case: Case) -> Bool {
-  any difference in case.approved { approved.credits(scope, case.pair, difference) }
+  any each in case.approved { approved.credits(scope, case.pair, each.difference) }
 }
 
 // Returns the approvals that excused nothing, since a row that they share with others hides that.
-pub fn unused_approvals(compared: Study, approved: Approvals) -> List<Scope> {
+pub fn unused_approvals(compared: Study) -> List<Scope> {
+  spec approved = compared.approvals
   claim every scope: Scope {
     result.has(scope)
       == (approved.reasons.has(scope)
@@ -127,16 +138,17 @@ pub fn unused_approvals(compared: Study, approved: Approvals) -> List<Scope> {
     }
 
     spec earlier = used
-    for done, difference in case.approved {
+    for done, credit in case.approved {
       invariant every scope: Scope {
         used.has(scope)
-          == (earlier.has(scope)
-            or any each in case.approved[..done] { approved.credits(scope, case.pair, each) })
+          == (earlier.has(scope) or any each in case.approved[..done] {
+            approved.credits(scope, case.pair, each.difference)
+          })
       }
 
-      used.add(approved.find(case.pair, difference) else panic("it was approved"))
+      used.add(compared.approvals.reasons.key_at(credit.approval))
     }
   }
 
-  approved.reasons.keys().filter(scope => not used.has(scope))
+  compared.approvals.reasons.keys().filter(scope => not used.has(scope))
 }

@@ -7,8 +7,8 @@ import ./summary { ApprovalRow }
 pub data Unchanged { row: ApprovalRow, cases: Int, samples: List<Text> }
 
 // Has an entry for each row of a policy that has any such cases, in the rows' order.
-pub fn find(compared: Study, approved: Approvals, sample_count: Size) -> List<Unchanged> {
-  rows = cases_by_row(approved)
+pub fn find(compared: Study, sample_count: Size) -> List<Unchanged> {
+  rows = cases_by_row(compared.approvals)
   if rows.is_empty() { return [] }
 
   // Each case may have a row of its own, so a row only looks at the cases that it names.
