@@ -129,7 +129,7 @@ fn Census.symptom_for(self, difference: Difference) -> Symptom {
   counts = @common.get(difference.field) else panic("every mismatch was counted")
   var fitting = symptoms.narrow(difference)
   for symptom, _ in counts {
-    if symptom.is_rate_behind(difference) { fitting.push(symptom) }
+    if symptom.is_percentage_behind(difference) { fitting.push(symptom) }
   }
 
   fitting.retain(symptom => counts.has(symptom))

@@ -34,7 +34,7 @@ test "a percentage of small fees is one group, unless rounding to the cent chang
     == ["6: fee is higher by 2%", "1: fee is higher by 0.01 to under 0.10"]
 }
 
-type Rate = Int where 10 <= it <= 500  // per thousand
+type PerThousand = Int where 10 <= it <= 500
 type Cents = Int where 100 <= it <= 100_000
 type Fees = List<Cents> where it.size <= 12
 
@@ -45,23 +45,23 @@ table Rounding | extra: Int {
 }
 
 test "one percentage is one group, of just the fees that rounding leaves within a tenth of it" (
-  rate: Rate,
+  parts: PerThousand,
   fees: Fees,
   rounding: Rounding,
   is_lower: Bool,
 ) {
-  // The large fees leave no doubt about the rate.
+  // The large fees leave no doubt about the percentage.
   var all_fees: List<Int> = List.filled_by(13, at => 200_000 + 1000 * at), changes = ""
   for fee in fees { all_fees.push(fee) }
   var is_near = List<Bool>()
   for fee in all_fees {
-    error = (fee * rate + rounding.extra) / 1000
-    is_near.push(9 * fee * rate <= 10_000 * error <= 11 * fee * rate)
+    error = (fee * parts + rounding.extra) / 1000
+    is_near.push(9 * fee * parts <= 10_000 * error <= 11 * fee * parts)
     now = if is_lower { fee - error } else { fee + error }
     changes.add("{amounts.plain(fee * amounts.cent)}>{amounts.plain(now * amounts.cent)} ")
   }
 
-  symptom = Symptom.amount("fee", if is_lower { :lower } else { :higher }, :per_thousand(rate))
+  symptom = Symptom.amount("fee", if is_lower { :lower } else { :higher }, :per_thousand(parts))
   expect mismatches_of(changes).map(each => each.symptom == symptom) == is_near
 }
 
@@ -73,6 +73,14 @@ test "a common percentage doesn't take in what only fits it for being under a ce
 test "a percentage takes in a rounded cent only if that's within a tenth of it" {
   expect grouped("100>110 200>220 300>330 12.39>13.62 0.22>0.24 0.12>0.13 0.09>0.10")
     == ["5: fee is higher by 10%", "2: fee is higher by 0.01 to under 0.10"]
+}
+
+test "a difference may be a whole cent from its nearest percentage, but not from another" {
+  common = "100>110 200>220 300>330"
+  expect grouped("{common} {each("100>110.01", "100>109.99", "2.01>2.22", "1.99>2.18")}")
+    == ["4: fee is higher by 10%"]
+  expect grouped("{common} {each("2>2.21", "2>2.19")}")
+    == ["3: fee is higher by 10%", "1: fee is higher by 0.10 to under 1"]
 }
 
 test "10% takes in 9% and 11%, and nothing beyond" {

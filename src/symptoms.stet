@@ -56,10 +56,10 @@ pub spec fn Symptom.fits(self, difference: Difference) -> Bool {
 spec fn Extent.fits(self, difference: Difference, size: Int) -> Bool {
   match self {
     :exactly(stated) => size == stated
-    :per_thousand(rate) => {
+    :per_thousand(parts) => {
       difference.before.value is :number(was)
-        and -cent * 1000 <= size * 1000 - max(was, -was) * rate <= cent * 1000
-        and max(was, -was) * rate * 9 <= size * 10_000 <= max(was, -was) * rate * 11
+        and -cent * 1000 <= size * 1000 - max(was, -was) * parts <= cent * 1000
+        and max(was, -was) * parts * 9 <= size * 10_000 <= max(was, -was) * parts * 11
     }
     :band(low) => low <= size < if low == 0 { cent } else { low * 10 }
   }
@@ -91,8 +91,8 @@ pub fn narrow(difference: Difference) -> List<Symptom> {
   match difference.change {
     :amount(amount) => {
       exact = of_amount(difference, amount, :exactly(amount.abs()))
-      rate = per_thousand(difference, amount.abs()) else return [exact]
-      [exact, of_amount(difference, amount, :per_thousand(rate))]
+      parts = nearest_percentage(difference, amount.abs()) else return [exact]
+      [exact, of_amount(difference, amount, :per_thousand(parts))]
     }
     :days(days) => [of_days(difference, days, days.abs(), days.abs())]
     :text => {
@@ -106,24 +106,44 @@ pub fn narrow(difference: Difference) -> List<Symptom> {
   }
 }
 
-// Says whether this is a percentage that gives the difference when it's rounded up or down to a
-// cent. For a small old value, that needn't be the nearest percentage, which `narrow` returns.
-pub fn Symptom.is_rate_behind(self, difference: Difference) -> Bool {
+// Says whether this is a percentage that's near the difference, to within a cent and a tenth, and
+// that gives it when it's rounded up or down to a cent. For a small old value, that needn't be the
+// nearest percentage, which `narrow` returns.
+pub fn Symptom.is_percentage_behind(self, difference: Difference) -> Bool {
   claim if result { @fits(difference) }
 
-  :amount(field, direction, :per_thousand(rate)) = self else return false
+  :amount(field, direction, :per_thousand(parts)) = self else return false
   :amount(amount) = difference.change else return false
   :number(was) = difference.before.value else return false
   difference.field == field
     and (direction == :higher) == (amount > 0)
-    and amount % cent == 0
-    and was.abs().checked_mul(rate) is some(share)
-    and (amount.abs() * 1000 - share).abs() < cent * 1000
-    and is_within_a_tenth(amount.abs() * 1000, share)
+    and was.abs().checked_mul(parts) is some(share)
+    and could_round_to(share, amount.abs())
+    and is_near(share, amount.abs())
 }
 
-// For a small value, a cent can be far more than what a percentage comes to.
-fn is_within_a_tenth(size: Amount, share: Amount) -> Bool { (size - share).abs() <= share / 10 }
+// Returns the nearest percentage in parts per thousand, if it's near enough.
+fn nearest_percentage(difference: Difference, size: Amount) -> i128? {
+  :number(was) = difference.before.value else return none
+  base = was.abs()
+  parts = try (size * 1000).div_round(base, :half_up)  // A base of 0 has no percentages.
+  if parts > 0 and is_near(base * parts, size) { parts } else { none }
+}
+
+// What a percentage comes to. It's in thousandths of an Amount's unit, so it's never rounded.
+type Share = i128
+
+// Every percentage has to fit to within a cent, and to within a tenth of what it comes to, since
+// for a small value a cent can be far more than that.
+fn is_near(share: Share, size: Amount) -> Bool {
+  gap = (size * 1000 - share).abs()
+  gap <= cent * 1000 and gap <= share / 10
+}
+
+// This is stricter than `is_near` on purpose: rounding never moves a share by a whole cent.
+fn could_round_to(share: Share, size: Amount) -> Bool {
+  (size - cent) * 1000 < share < (size + cent) * 1000 and size % cent == 0
+}
 
 fn of_amount(difference: Difference, amount: Amount, extent: Extent) -> Symptom {
   :amount(field_of(difference), if amount > 0 { :higher } else { :lower }, extent)
@@ -149,14 +169,6 @@ fn day_band(days: Int) -> (Int, Int) {
   var fewest = min(days, 1), most = 9
   while most < days { (fewest, most) = (most + 1, most * 10 + 9) }
   (fewest, most)
-}
-
-fn per_thousand(difference: Difference, size: Amount) -> i128? {
-  :number(was) = difference.before.value else return none
-  base = was.abs()
-  rate = try (size * 1000).div_round(base, :half_up)  // A base of 0 has no percentages.
-  is_close = (size * 1000 - base * rate).abs() <= cent * 1000
-  if rate > 0 and is_close and is_within_a_tenth(size * 1000, base * rate) { rate } else { none }
 }
 
 pub fn Symptom.field(self) -> Text? {
@@ -187,7 +199,7 @@ pub fn Symptom.describe(self) -> Text {
 fn Extent.describe(self) -> Text {
   match self {
     :exactly(size) => amounts.money(size)
-    :per_thousand(rate) => "{rate / 10}.{rate % 10}%".without_trailing_zeros()
+    :per_thousand(parts) => "{parts / 10}.{parts % 10}%".without_trailing_zeros()
     :band(0) => "under {amounts.money(cent)}"
     :band(low) => "{amounts.money(low)} to under {amounts.money(low * 10)}"
   }
