@@ -1,9 +1,9 @@
 // An approval's amount: how it's read and worded, and what it comes to in a case.
 import ./amounts { Amount, Number, cent }
 import ./cells { Cell, Value }
-import ./pairing { Choices }
+import ./choices { Choices }
 import ./quoting { quoted }
-import ./sheets { BadInput }
+import ./refusals { BadInput }
 
 // A percentage or a rate has at most four places, so it's kept as a count of ten-thousandths.
 const factor_step: Amount = cent / 100

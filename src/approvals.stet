@@ -1,10 +1,11 @@
 // The differences that someone has signed off.
+import ./choices { Choices }
+import ./clauses
 import ./conditions { Condition }
 import ./differences { Difference }
-import ./pairing { Choices, Pair }
+import ./pairing { Pair }
 import ./rules { Rule }
 import ./sheets { Row, Sheet }
-import ./clauses
 
 // What an approval excuses. With no case, it applies to every case.
 pub data Scope { rule: Rule, case: Text? }

@@ -1,9 +1,9 @@
 // Reads a condition back from the words that a pattern has after "when".
 import printf
+import ./choices { Choices }
 import ./conditions { Condition, Term, Test }
-import ./pairing { Choices }
 import ./quoting
-import ./sheets { BadInput }
+import ./refusals { BadInput }
 
 const conjunction = " and "
 

@@ -5,16 +5,18 @@ import cli
 import io
 import system
 import ./approvals { Approvals }
+import ./choices { Choices }
 import ./findings
 import ./formats { Currency, DateOrder, Format }
 import ./groups
 import ./limits { Count, Limits, Percent }
 import ./listing
-import ./pairing { Choices }
+import ./pairing
 import ./quoting
+import ./refusals { BadInput }
 import ./report
 import ./search
-import ./sheets { BadInput, Sheet }
+import ./sheets { Sheet }
 import ./study
 
 // Compares two systems' answers to the same cases, and finds patterns in where they disagree.
@@ -117,17 +119,12 @@ fn report_error(exit_code: u8, message: Str) -> u8 {
   io.report(exit_code, "oldnew: {system.unquoted_line(message)}")
 }
 
-fn main() -> u8 {
-  options = cli.read<Options>("oldnew") catch e { return cli.report(e) }
-  chosen = read_choices(options) catch e { return report_error(bad_input, e.message) }
-  paired = read_pairing(options, chosen) catch e { return report_error(bad_input, e.message) }
-  approved = read_approvals(options, paired.inputs, chosen) catch e {
-    return report_error(bad_input, e.message)
-  }
-
-  by_inputs = read_by_inputs(options, paired.inputs) catch e {
-    return report_error(bad_input, e.message)
-  }
+// Returns the exit code, or fails with a BadInput before it prints anything.
+fn run(options: Options) -> u8 {
+  chosen = read_choices(options)
+  paired = read_pairing(options, chosen)
+  approved = read_approvals(options, paired.inputs, chosen)
+  by_inputs = read_by_inputs(options, paired.inputs)
 
   compared = study.compare(paired, approved)
   mismatches = groups.classify(compared)
@@ -149,4 +146,9 @@ fn main() -> u8 {
   }
 
   if mismatches.is_empty() { no_mismatches } else { mismatches_remain }
+}
+
+fn main() -> u8 {
+  options = cli.read<Options>("oldnew") catch e { return cli.report(e) }
+  run(options) catch e { report_error(bad_input, e.message) }
 }

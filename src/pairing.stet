@@ -1,7 +1,8 @@
 // Pairs each case with the two systems' answers to it, by its id.
 import ./cells { Cell }
-import ./formats { Format }
-import ./sheets { BadInput, Row, Sheet }
+import ./choices { Choices }
+import ./refusals { BadInput }
+import ./sheets { Row, Sheet }
 
 // A system's answer has a cell for each compared field, and is none if the system gave no row.
 pub data Pair { id: Text, inputs: List<Cell>, before: List<Cell>?, after: List<Cell>? }
@@ -12,15 +13,6 @@ pub data Pairing {
   fields: List<Text>,
   uncompared: List<Text>,
   pairs: List<Pair>,
-}
-
-// What the user says of the columns. `key` has the ids, and defaults to the first of the cases.
-pub data Choices {
-  key: Text? = none,
-  ignored: List<Text> = [],
-  ignored_inputs: List<Text> = [],
-  text: List<Text> = [],
-  format: Format = Format {},  // of all but the ids and the columns of text
 }
 
 // The cells are what the row has under these columns, in this order.
@@ -81,9 +73,9 @@ spec fn answers_cases(system: Sheet, cases: Sheet, id_column: Str) -> Bool {
 }
 
 // Each column that the user chose is in a file where it could apply.
-spec fn Choices.name_columns(self, cases: Sheet, before: Sheet, after: Sheet) -> Bool {
-  (every column in @ignored_inputs { cases.columns.has(column) })
-    and every column in @ignored + @text {
+spec fn names_known_columns(chosen: Choices, cases: Sheet, before: Sheet, after: Sheet) -> Bool {
+  (every column in chosen.ignored_inputs { cases.columns.has(column) })
+    and every column in chosen.ignored + chosen.text {
       cases.columns.has(column) or before.columns.has(column) or after.columns.has(column)
     }
 }
@@ -109,7 +101,7 @@ spec fn can_pair(
 pub fn pair(cases: Sheet, before: Sheet, after: Sheet, chosen: Choices) -> Pairing {
   spec ids = chosen.key else cases.columns.first() else ""
   claim succeeds
-    == (chosen.name_columns(cases, before, after)
+    == (names_known_columns(chosen, cases, before, after)
       and can_pair(cases, before, after, ids, chosen.ignored))
 
   // Each case appears once, in the file's order, with its own inputs and the answers to its own id.
@@ -167,7 +159,7 @@ pub fn pair(cases: Sheet, before: Sheet, after: Sheet, chosen: Choices) -> Pairi
   claim if succeeds { result.uncompared.all_distinct(column => column) }
 
   id_column = chosen.key else cases.columns.first() else fail cases.error("the file is empty")
-  chosen.check(cases, before, after)
+  check_choices(chosen, cases, before, after)
   inputs = wanted_columns(cases, id_column, chosen.ignored + chosen.ignored_inputs)
   fields = result_fields(before, after, id_column, chosen.ignored)
   uncompared = ignored_results(before, after, id_column, chosen.ignored)
@@ -184,13 +176,13 @@ pub fn pair(cases: Sheet, before: Sheet, after: Sheet, chosen: Choices) -> Pairi
   Pairing { inputs, fields, uncompared, pairs }
 }
 
-fn Choices.check(self, cases: Sheet, before: Sheet, after: Sheet) {
-  claim succeeds == @name_columns(cases, before, after)
+fn check_choices(chosen: Choices, cases: Sheet, before: Sheet, after: Sheet) {
+  claim succeeds == names_known_columns(chosen, cases, before, after)
 
   anywhere = cases.columns + before.columns + after.columns
-  check_known(@ignored, anywhere, "--ignore: no file has a column")
-  check_known(@text, anywhere, "--text: no file has a column")
-  check_known(@ignored_inputs, cases.columns, "--ignore-input: {cases.name} has no column")
+  check_known(chosen.ignored, anywhere, "--ignore: no file has a column")
+  check_known(chosen.text, anywhere, "--text: no file has a column")
+  check_known(chosen.ignored_inputs, cases.columns, "--ignore-input: {cases.name} has no column")
 }
 
 fn check_known(columns: [Text], known: [Text], complaint: Str) {
@@ -275,8 +267,4 @@ fn cells_by_id(
   }
 
   found
-}
-
-pub fn Choices.cell(self, column: Text, written: Str) -> Cell {
-  if @text.has(column) { Cell.literal(written) } else { Cell(written, @format) }
 }

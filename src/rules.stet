@@ -1,10 +1,11 @@
 // An agreed change: to which result, by how much, and under what condition.
 import ./adjustments { Adjustment }
 import ./cells { Cell }
+import ./choices { Choices }
 import ./clauses
 import ./conditions { Condition }
 import ./differences { Difference }
-import ./pairing { Choices, Pair }
+import ./pairing { Pair }
 
 pub data Rule { field: Text, amount: Adjustment, condition: Condition }
 

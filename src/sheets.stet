@@ -1,7 +1,6 @@
 // A CSV file with a header row, and the errors that say where it's wrong.
 import csv
-
-pub data BadInput { message: Text }
+import ./refusals { BadInput }
 
 pub data Row { line: Int, cells: List<Text> }
 pub data Sheet { name: Text, columns: List<Text>, rows: List<Row> }

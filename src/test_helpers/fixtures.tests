@@ -1,6 +1,7 @@
 // Builds what the other tests start from, out of CSV text.
 import ../amounts { Amount }
 import ../approvals
+import ../choices { Choices }
 import ../formats { Format }
 import ../pairing
 import ../sheets
@@ -15,7 +16,7 @@ pub fn study_of(
   approved: Str = "field,amount",
   format: Format = Format {},
 ) -> Study {
-  chosen = pairing.Choices { format }
+  chosen = Choices { format }
   paired = pairing.pair(sheet(cases), sheet(before), sheet(after), chosen)
   study.compare(paired, approvals.read([sheet(approved)], paired.inputs, chosen))
 }
