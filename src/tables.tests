@@ -21,12 +21,10 @@ test "a small entry is only wrong if the rest are too seldom wrong for chance to
 }
 
 // Gives each of the codes P0, P1 and so on the same number of cases.
-fn with_codes(codes: Size, cases: Size, is_raised: fn(Int) -> Bool, scene: fn()) {
-  rows = List.filled_by(codes * cases, at => {
+fn table_of(codes: Size, cases: Size, is_raised: fn(Int) -> Bool) -> List<Row> {
+  List.filled_by(codes * cases, at => {
     Row.raised("P{at / cases}", if is_raised(at / cases) { 5 } else { 0 })
   })
-
-  with_rows("code", "fee", rows, scene)
 }
 
 fn code_pattern(rank: Int, code: Int, cases: Int) -> Text {
@@ -36,35 +34,20 @@ fn code_pattern(rank: Int, code: Int, cases: Int) -> Text {
 
 test "each wrong code is named, even if half of the codes are wrong" with scenarios {
   (codes, cases) = each((20, 10), (500, 15))
-  with_codes(
-    codes,
-    cases,
-    code => code % 2 == 1,
-    () => {
-      expect patterns() == List.filled_by(codes / 2, at => code_pattern(at + 1, 2 * at + 1, cases))
-    },
-  )
+  with_rows("code", "fee", table_of(codes, cases, code => code % 2 == 1), () => {
+    expect patterns() == List.filled_by(codes / 2, at => code_pattern(at + 1, 2 * at + 1, cases))
+  })
 }
 
 test "twelve wrong codes of twenty are twelve patterns, which blame no sound code" with scenarios {
-  with_codes(
-    20,
-    10,
-    code => code < 12,
-    () => {
-      expect patterns() == List.filled_by(12, code => code_pattern(code + 1, code, 10))
-    },
-  )
+  with_rows("code", "fee", table_of(20, 10, code => code < 12), () => {
+    expect patterns() == List.filled_by(12, code => code_pattern(code + 1, code, 10))
+  })
 }
 
 test "eighteen wrong codes of twenty are one pattern, which fits them exactly" with scenarios {
-  with_codes(
-    20,
-    10,
-    code => code < 18,
-    () => {
-      headline = `fee is higher by 5 when code is not "P18" and code is not "P19"`
-      expect patterns() == [exact_pattern(1, headline, 180, ", totaling +900 (+5 each)")]
-    },
-  )
+  with_rows("code", "fee", table_of(20, 10, code => code < 18), () => {
+    headline = `fee is higher by 5 when code is not "P18" and code is not "P19"`
+    expect patterns() == [exact_pattern(1, headline, 180, ", totaling +900 (+5 each)")]
+  })
 }
